@@ -1,0 +1,19 @@
+# Notes
+
+## Open questions
+SPEC.md is a brief. These are the answers chosen where it's silent.
+- **Which of two changes in one era replays first?** The one that was left first.
+- **What may a change do?** It turns one letter into another: everywhere, before or after a given
+  letter, or at the start or the end of a word. It never adds or drops a letter.
+- **When does a word "appear"?** When it's a whole word on any sign.
+
+## Rules that must always hold
+1. Every sign is exactly its original text, passed through all the changes in era order.
+2. A change rewrites every letter that it describes, and touches nothing else.
+3. Nobody's secret words change once the game has begun.
+4. The computer never peeks: it infers my words only from the changes that I've made.
+5. We take turns to leave one change each. No change is ever lost, and one that's refused costs
+   me nothing.
+6. I'm never stuck: until the game ends there's an era that I can visit.
+7. The deal is fair: nobody starts with a word on the street, and each word can be made in two
+   changes.
