@@ -1,0 +1,88 @@
+// The changes that the travelers have left in history, and how they replay. All of it is public
+// knowledge.
+import ./spelling { Change, respelled }
+
+// The oldest comes first.
+pub table Era | title: Str  | year: Int | scene: Str {
+  roman       | "Roman"     | 120       | "A stonecutter's chisel slips"
+  saxon       | "Saxon"     | 730       | "A monk nods off over his vellum"
+  norman      | "Norman"    | 1086      | "A Domesday clerk mishears a shepherd"
+  tudor       | "Tudor"     | 1540      | "A printer's apprentice drops a tray of type"
+  georgian    | "Georgian"  | 1755      | "A cat sits on Dr. Johnson's proofs"
+  victorian   | "Victorian" | 1870      | "A telegraph key sticks"
+}
+
+pub const changes_per_era = 2
+
+pub type Traveler = human | computer
+
+pub table Traveler.opponent(self) -> Traveler {
+  :human    => :computer
+  :computer => :human
+}
+
+pub data Move { era: Era, change: Change }
+
+// The moves, in the order that they were played.
+pub type Timeline { pub readonly moves: List<Move> = [] }
+  claim every era: Era { @moves.count(move => move.era == era) <= changes_per_era }
+
+pub fn Timeline.new() -> Timeline { Timeline {} }
+
+pub fn Timeline.has_room(self, era: Era) -> Bool {
+  @moves.count(move => move.era == era) < changes_per_era
+}
+
+pub fn Timeline.add(edit self, move: Move) {
+  proved require @has_room(move.era)
+  claim @moves == old @moves + [move]
+
+  @moves.push(move)
+}
+
+// The text after one era's changes, taken in the order that they were left.
+spec fn through_era(text: [u8], moves: [Move], era: Era) -> [u8] {
+  last = moves.last() else return text
+  so_far = through_era(text, moves[..moves.size - 1], era)
+  if last.era == era { respelled(last.change, so_far) } else { so_far }
+}
+
+// The text after all the changes in the `count` oldest eras.
+spec fn through_eras(text: [u8], moves: [Move], count: Int) -> [u8] {
+  if count <= 0 or count > Era.all.size { return text }
+  through_era(through_eras(text, moves, count - 1), moves, Era.all[count - 1])
+}
+
+pub spec fn through_history(text: [u8], moves: [Move]) -> [u8] {
+  through_eras(text, moves, Era.all.size)
+}
+
+claim every at in 1..Era.all.size { Era.all[at - 1].year < Era.all[at].year }
+
+// How a text that enters an era is spelled when it leaves.
+pub fn Timeline.replay_era(self, era: Era, text: [u8]) -> List<u8> {
+  claim result == through_era(text, @moves, era)
+
+  var spelled = copy text
+  for at, move in @moves {
+    invariant spelled == through_era(text, @moves[..at], era)
+
+    if move.era == era { spelled = move.change.apply(spelled) }
+  }
+
+  spelled
+}
+
+// How an original text is spelled today.
+pub fn Timeline.replay(self, original: [u8]) -> List<u8> {
+  claim result == through_history(original, @moves)
+
+  var spelled = copy original
+  for at, era in Era.all {
+    invariant spelled == through_eras(original, @moves, at)
+
+    spelled = @replay_era(era, spelled)
+  }
+
+  spelled
+}
