@@ -1,0 +1,80 @@
+// The modern street, which both travelers can see.
+import random
+import ./timeline { Timeline, through_history }
+import ./words
+
+const shops_per_street = 6
+const rumors_per_shop = 3
+const rumor_distance = 2
+
+// Each trade, with its sign. The florist comes first, and is on every street.
+const trades: List<(Text, Text)> = [
+  ("florist", "MIND THE FERN"),
+  ("baker", "HOT OAT BUNS"),
+  ("barber", "CUT AND COMB"),
+  ("bank", "LEND AND SAVE"),
+  ("bookshop", "RARE OLD MAPS"),
+  ("butcher", "BEST LEAN HAM"),
+  ("cafe", "MINT TEA ROOM"),
+  ("chandler", "ROPE AND SAIL"),
+  ("chemist", "SORE FOOT BALM"),
+  ("cinema", "LATE FILM NOW"),
+  ("cobbler", "HEEL AND SOLE"),
+  ("dairy", "COLD MILK BAR"),
+  ("fishmonger", "WET COD SOLD"),
+  ("garage", "FAST CAR WASH"),
+  ("grocer", "RIPE RED FIGS"),
+  ("gym", "GET FIT HERE"),
+  ("hatter", "TOP HAT SALE"),
+  ("laundry", "SOAK AND FOLD"),
+  ("locksmith", "LOST DOOR KEY"),
+  ("pet shop", "BIG DOG BEDS"),
+  ("pub", "THE MAD HARE"),
+  ("tailor", "FINE SILK TIES"),
+]
+
+// A shop's rumors are words that its sign could come to show. Every secret word is some shop's
+// rumor, which gives each traveler a short list of suspects.
+pub data Shop { trade: Text, original: Text, rumors: List<Text> }
+
+pub data Street { shops: List<Shop> }
+
+// A sign is never stored, so it can't fall behind the timeline.
+pub fn Shop.sign(self, history: Timeline) -> List<u8> {
+  claim result == through_history(@original.bytes, history.moves)
+
+  history.replay(@original)
+}
+
+pub fn Street.shows(self, history: Timeline, word: Str) -> Bool {
+  @shops.any(shop => words.shows(shop.sign(history), word))
+}
+
+pub fn Street.rumors(self) -> List<Text> { @shops.flat_map(shop => shop.rumors) }
+
+// All the original signs as one text, which replays as they do since no change crosses a space.
+pub fn Street.original(self) -> Text { @shops.map(shop => shop.original).join(" ") }
+
+pub fn Street.generate(edit rng: random.Rng) -> Street {
+  // Now and then a shop's neighbors leave it too few rumors, and other shops are tried.
+  loop {
+    var chosen = rng.sample(trades[1..], shops_per_street - 1)
+    chosen.insert(0, trades[0])
+    if with_rumors(chosen, edit rng) is some(street) { return street }
+  }
+}
+
+fn with_rumors(chosen: [(Text, Text)], edit rng: random.Rng) -> Street? {
+  all_signs = chosen.map(((_, original)) => original).join(" ")
+  var unused = words.lexicon.filter(word => words.distance(all_signs, word) == rumor_distance)
+  var shops = List<Shop>()
+  for (trade, original) in chosen {
+    nearby = unused.filter(word => words.distance(original, word) == rumor_distance)
+    if nearby.size < rumors_per_shop { return none }
+    rumors = rng.sample(nearby, rumors_per_shop).sorted()
+    unused.retain(word => not rumors.has(word))
+    shops.push(Shop { trade, original, rumors })
+  }
+
+  Street { shops }
+}

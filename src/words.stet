@@ -1,0 +1,40 @@
+// The words that a traveler may want, and how far a text is from showing one.
+
+const word_list = """
+  ANT APE ARK AXE BAT BEE BIB BOG BUG BUN CAT COD COW CUB DEN DOG EAR EEL EGG ELF ELK EMU EWE FEZ
+  FIB FIG FLY FOG FOX FUN GEM GNU GOO GUM HAM HAT HAY HEN HOG HUG HUT ICE IMP INK IVY JAM JIG JOY
+  JUG KEG KEY LEG LOG MAP MOP MUD MUG NAP NUN NUT OAF OAK OWL PAW PEA PIE PIG PUG PUN RAM RAT RUG
+  RUM SKY SPY SUN TEA TOE TOY TUB URN WAX WEB WIG YAK YAM ZOO
+  BARD BARN BATH BEAK BEAN BEAR BEEF BELL BIRD BLOB BOAR BOAT BONE BOOT BULL BURP CAKE CALF CAPE
+  CARP CAVE CHIN CLAM CLAW CLOG COAL COIN COLT CORK CORN CRAB CROW DAFT DAWN DEER DODO DOOM DOVE
+  DRUM DUCK DUKE DUSK DUST FANG FATE FAWN FEET FERN FIRE FISH FLEA FOAL FOOL FOOT FORK FORT FROG
+  GERM GLUE GNAT GOAT GOLD GONG GOWN GRUB GULL HARE HARP HAWK HERO HIVE HONK HOOF HOOT HORN HOWL
+  JEST JINX JOKE KELP KILT KING KISS KITE KNEE LAMB LARD LARK LAVA LEEK LIME LION LOAF LOOT LORD
+  LOVE LUCK LUTE MAZE MEAD MICE MILK MINK MIST MOAT MOLE MONK MOON MOSS MOTH MULE NEST NEWT NOSE
+  OGRE OINK OMEN OOZE PEAR PEST PLOT PLUM POET POND PONY PORK PUMA PURR RAFT RAIN RICE RING ROAR
+  ROBE ROOK RUIN RUNE RUST SAGA SALT SEAL SHIP SLUG SNOB SNOW SOAP SOCK SOFA SOOT SOUP STAG STAR
+  STEW SWAN TAIL TENT TIME TOAD TOGA TOMB TUBA TUNA TUSK TWIG VEST VOLE WAND WART WASP WIFE WINE
+  WINK WISH WOLF WOOL WORM WREN YARN YAWN YETI YOLK
+  """
+
+pub const lexicon: List<Text> = word_list.words().map(word => Text(word))
+
+// Whether `word` is one of the text's whole words.
+pub fn shows(text: [u8], word: Str) -> Bool { text.split(' ').any(shown => shown == word.bytes) }
+
+// The fewest letters that have to change before the text shows `word`. Returns none if the text
+// has no word of that length.
+pub fn distance(text: [u8], word: Str) -> Size? {
+  var nearest: Size? = none
+  for shown in text.split(' ') {
+    if shown.size != word.size { continue }
+    var differences: Size = 0
+    for at, letter in shown {
+      if letter != word[at] { differences += 1 }
+    }
+
+    nearest = min(nearest else differences, differences)
+  }
+
+  nearest
+}
