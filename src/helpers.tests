@@ -1,4 +1,5 @@
 import ./spelling { Change, Context, Letter }
+import ./street { Shop, Street }
 import ./timeline { Era, Move, Timeline }
 
 pub fn visit(era: Era, from: Letter, to: Letter, context: Context = :anywhere) -> Move {
@@ -14,3 +15,16 @@ pub fn timeline_of(moves: [Move]) -> Timeline {
 
   history
 }
+
+pub fn small_street() -> Street {
+  Street {
+    shops: [
+      Shop { trade: "florist", original: "MIND THE FERN", rumors: ["BARN", "CORN", "WINK"] },
+      Shop { trade: "baker", original: "HOT OAT BUNS", rumors: ["BURP", "DOG", "YAK"] },
+      Shop { trade: "cobbler", original: "HEEL AND SOLE", rumors: ["DEER", "SALT", "WOLF"] },
+    ],
+  }
+}
+
+// A move that changes none of that street's signs.
+pub fn idle(era: Era) -> Move { visit(era, 'Q', 'Z') }

@@ -1,8 +1,6 @@
-import ./spelling { Change }
-import ./timeline { Move, Timeline }
+import ./game { Game }
 
 fn main() {
-  var history = Timeline.new()
-  history.add(Move { era: :saxon, change: Change { from: 'E', to: 'I', context: :before('N') } })
-  Console.print(history.replay("MEND THE FERN").utf8_lossy())
+  game = Game.new(1)
+  for shop in game.street.shops { Console.print(shop.sign(game.history).utf8_lossy()) }
 }

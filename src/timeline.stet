@@ -13,12 +13,18 @@ pub table Era | title: Str  | year: Int | scene: Str {
 }
 
 pub const changes_per_era = 2
+pub const total_turns = changes_per_era * Era.all.size
 
 pub type Traveler = human | computer
 
 pub table Traveler.opponent(self) -> Traveler {
   :human    => :computer
   :computer => :human
+}
+
+// Who plays a turn. Turns count from 0.
+pub fn traveler_on(turn: Size) -> Traveler {
+  if turn % 2 == 0 { :human } else { :computer }
 }
 
 pub data Move { era: Era, change: Change }
@@ -31,6 +37,29 @@ pub fn Timeline.new() -> Timeline { Timeline {} }
 
 pub fn Timeline.has_room(self, era: Era) -> Bool {
   @moves.count(move => move.era == era) < changes_per_era
+}
+
+pub fn Timeline.open_eras(self) -> List<Era> { Era.all.filter(era => @has_room(era)) }
+
+pub fn Timeline.is_full(self) -> Bool {
+  // Nobody is stuck without an era to visit, and no room is left over.
+  claim result == not Era.all.any(era => @has_room(era))
+
+  proof every_move_has_one_era(@moves)
+  @moves.size == total_turns
+}
+
+proof fn every_move_has_one_era(moves: [Move]) {
+  claim Era.all.sum(era => moves.count(move => move.era == era)) == moves.size
+
+  if moves.size > 0 { every_move_has_one_era(moves[..moves.size - 1]) }
+}
+
+// The timeline as it stood after this many turns.
+pub fn Timeline.as_of(self, turns: Size) -> Timeline {
+  require turns <= @moves.size
+
+  Timeline { moves: copy @moves[..turns] }
 }
 
 pub fn Timeline.add(edit self, move: Move) {

@@ -1,0 +1,80 @@
+// One duel: the secret words, the turns and the score.
+import random
+import ./street { Street }
+import ./timeline { Era, Move, Timeline, Traveler, total_turns, traveler_on }
+
+pub const targets_each = 3
+pub const last_turn_points = 3
+
+pub type Game {
+  pub readonly street: Street,
+  pub readonly history: Timeline,
+  human_targets: List<Text>,
+  computer_targets: List<Text>,
+}
+  claim every method {
+    @human_targets == old @human_targets
+      and @computer_targets == old @computer_targets
+      and @street == old @street
+  }
+
+pub data EraIsFull { era: Era }
+
+// Each traveler gets rumors from different shops. The two may want the same shop's sign, but never
+// the same word.
+pub fn Game.new(seed: u32) -> Game {
+  var rng = random.new(seed)
+  street = Street.generate(edit rng)
+  var piles = street.shops.map(shop => shop.rumors)
+  computer_targets = deal(edit piles, edit rng)
+  human_targets = deal(edit piles, edit rng)
+  Game { street, history: Timeline.new(), human_targets, computer_targets }
+}
+
+fn deal(edit piles: List<List<Text>>, edit rng: random.Rng) -> List<Text> {
+  rng.shuffle(edit piles)
+  var hand = List<Text>()
+  for edit pile in piles[..targets_each] { hand.push(pile.remove(rng.below(pile.size))) }
+  hand.sorted()
+}
+
+pub fn Game.targets(self, traveler: Traveler) -> [Text] {
+  match traveler {
+    :human => @human_targets
+    :computer => @computer_targets
+  }
+}
+
+pub fn Game.is_over(self) -> Bool { @history.is_full() }
+
+pub fn Game.next_traveler(self) -> Traveler { traveler_on(@history.moves.size) }
+
+pub fn Game.play(edit self, move: Move) {
+  claim succeeds == (old @history).has_room(move.era)
+  claim if succeeds { @history.moves == old @history.moves + [move] }
+  claim if succeeds { @next_traveler() != (old self).next_traveler() }
+  claim if fails { identical(self, old self) }
+
+  if not @history.has_room(move.era) { fail EraIsFull { era: move.era } }
+  @history.add(move)
+}
+
+// What a word has earned, over the turns that ended with it on the street.
+pub fn Game.points(self, word: Str) -> Int {
+  var points = 0
+  for turns in 1..=@history.moves.size {
+    if @street.shows(@history.as_of(turns), word) {
+      points += if turns == total_turns { last_turn_points } else { 1 }
+    }
+  }
+
+  points
+}
+
+pub fn Game.score(self, traveler: Traveler) -> Int { @targets(traveler).sum(word => @points(word)) }
+
+// Returns none for a tie.
+pub fn Game.leader(self) -> Traveler? {
+  lead = @score(:human) - @score(:computer)
+  if lead > 0 { :human } else if lead < 0 { :computer } else { none }
+}

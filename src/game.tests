@@ -1,0 +1,55 @@
+import ./helpers { idle, small_street, timeline_of, visit }
+
+fn game_after(moves: [Move]) -> Game {
+  Game {
+    street: small_street(),
+    history: timeline_of(moves),
+    human_targets: ["BARN", "DEER", "YAK"],
+    computer_targets: ["DOG", "WINK", "WOLF"],
+  }
+}
+
+test "each traveler is dealt three rumors of their own, from three shops" (seed: u32) {
+  game = Game.new(seed)
+  expect game == Game.new(seed)
+  expect Set.of(game.human_targets + game.computer_targets).size == 6
+  for traveler in Traveler.all {
+    hand = game.targets(traveler)
+    expect hand.size == 3
+    expect game.street.shops.count(shop => shop.rumors.any(word => hand.has(word))) == 3
+    expect not hand.any(word => game.street.shows(game.history, word))
+  }
+}
+
+test "a visit to a full era is refused, and keeps the turn" {
+  var game = game_after([idle(:tudor), idle(:tudor)])
+  expect game.play(idle(:tudor)) fails EraIsFull { era: :tudor }
+  expect game.next_traveler() == :human
+  game.play(idle(:roman))
+  expect game.next_traveler() == :computer
+}
+
+test "a word earns a point after each turn, and three after the last" {
+  var game = game_after([visit(:roman, 'F', 'B'), visit(:roman, 'M', 'W')])
+  expect game.leader() is none
+  game.play(visit(:saxon, 'E', 'A', :before('R')))
+  game.play(visit(:saxon, 'D', 'K'))
+  expect (game.points("BARN"), game.points("WINK"), game.points("YAK")) == (2, 1, 0)
+
+  while not game.is_over() { game.play(idle(game.history.open_eras()[0])) }
+  expect game.history.moves.size == 12
+  expect (game.score(:human), game.score(:computer)) == (12, 11)
+  expect game.leader() == :human
+}
+
+test "a word scores for its owner whoever made it, and keeps its points when it's undone" {
+  game = game_after([
+    visit(:tudor, 'M', 'W'),
+    idle(:saxon),
+    visit(:tudor, 'D', 'K'),
+    visit(:roman, 'M', 'F'),
+  ])
+  expect not game.street.shows(game.history, "WINK")
+  expect (game.score(:human), game.score(:computer)) == (0, 1)
+  expect game.leader() == :computer
+}
