@@ -1,9 +1,8 @@
 // One duel: the secret words, the turns and the score.
 import random
-import ./street { Street }
+import ./street { Street, targets_each }
 import ./timeline { Era, Move, Timeline, Traveler, total_turns, traveler_on }
 
-pub const targets_each = 3
 pub const last_turn_points = 3
 
 pub type Game {

@@ -3,6 +3,7 @@ import random
 import ./timeline { Timeline, through_history }
 import ./words
 
+pub const targets_each = 3
 const shops_per_street = 6
 const rumors_per_shop = 3
 const rumor_distance = 2

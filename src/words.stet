@@ -38,3 +38,8 @@ pub fn distance(text: [u8], word: Str) -> Size? {
 
   nearest
 }
+
+// How far the street's text is from each of its rumors.
+pub fn distances(text: [u8], rumors: [Text]) -> List<Size> {
+  rumors.map(rumor => distance(text, rumor) else panic("a rumor is as long as a word on its sign"))
+}
