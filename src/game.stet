@@ -1,5 +1,6 @@
 // One duel: the secret words, the turns and the score.
 import random
+import ./search { Temper }
 import ./street { Street, targets_each }
 import ./timeline { Era, Move, Timeline, Traveler, total_turns, traveler_on }
 
@@ -76,4 +77,19 @@ pub fn Game.score(self, traveler: Traveler) -> Int { @targets(traveler).sum(word
 pub fn Game.leader(self) -> Traveler? {
   lead = @score(:human) - @score(:computer)
   if lead > 0 { :human } else if lead < 0 { :computer } else { none }
+}
+
+// A move for the traveler whose turn it is, from just what that traveler knows.
+pub fn Game.suggest(self, temper: Temper) -> Move {
+  require not @is_over()
+
+  // The computer never peeks: its move is a pure function of values that hold no secret of the
+  // human's.
+  claim if @next_traveler() == :computer {
+    result == search.best_move(@street, @history, @computer_targets, temper)
+  }
+
+  claim @history.has_room(result.era)
+
+  search.best_move(@street, @history, @targets(@next_traveler()), temper)
 }

@@ -53,3 +53,16 @@ test "a word scores for its owner whoever made it, and keeps its points when it'
   expect (game.score(:human), game.score(:computer)) == (0, 1)
   expect game.leader() == :computer
 }
+
+test "the computer plays the same whatever words the human holds" {
+  var game = Game.new(each(1, 2))
+  other_hand = game.street.rumors().filter(word => not game.human_targets.has(word))
+  while not game.is_over() {
+    move = game.suggest(:keen)
+    if game.next_traveler() == :computer {
+      expect Game { ..game, human_targets: copy other_hand[..3] }.suggest(:keen) == move
+    }
+
+    game.play(move)
+  }
+}

@@ -69,6 +69,13 @@ pub fn Timeline.add(edit self, move: Move) {
   @moves.push(move)
 }
 
+// The timeline as it would stand after this move.
+pub fn Timeline.adding(self, move: Move) -> Timeline {
+  require @has_room(move.era)
+
+  Timeline { moves: @moves + [move] }
+}
+
 // The text after one era's changes, taken in the order that they were left.
 spec fn through_era(text: [u8], moves: [Move], era: Era) -> [u8] {
   last = moves.last() else return text

@@ -1,0 +1,94 @@
+// Finds a good move for one traveler, by trying every change that would alter a letter in every era
+// with room. It's given that traveler's own words, and has to guess the opponent's.
+import ./guess
+import ./spelling { Change, Context, Letter, neighbors }
+import ./street { Street }
+import ./timeline { Era, Move, Timeline, total_turns, traveler_on }
+import ./words
+
+// `spite` is how much spoiling an opponent's word is worth, as a percentage of making one's own.
+pub table Temper | spite: Int {
+  gentle         | 25
+  keen           | 100
+}
+
+// Each letter in the text, with each context that would reach it there.
+fn sites(text: [u8]) -> Set<(Letter, Context)> {
+  var found = Set<(Letter, Context)>()
+  for at, character in text {
+    letter = Letter.of(character) else continue
+    (left, right) = neighbors(text, at)
+    found.add((letter, if Letter.of(right) is some(next) { :before(next) } else { :at_end }))
+    found.add((letter, if Letter.of(left) is some(last) { :after(last) } else { :at_start }))
+    found.add((letter, :anywhere))
+  }
+
+  found
+}
+
+fn candidates(original: [u8], history: Timeline) -> List<Move> {
+  claim every move in result { history.has_room(move.era) }
+
+  var moves = List<Move>(), text = copy original
+  for era in Era.all {
+    text = history.replay_era(era, text)
+    if not history.has_room(era) { continue }
+    for (from, context) in sites(text) {
+      for to in u8('A')..=u8('Z') {
+        if to != from {
+          moves.push(Move { era, change: Change { from, to, context } })
+        }
+      }
+    }
+  }
+
+  moves
+}
+
+// What it's worth to be this many letters from a word. On the last turn, a near miss is no use.
+table promise(distance: Size, is_last_turn: Bool) -> Int {
+  0 | _    => 100
+  _ | true => 0
+  1 | _    => 35
+  2 | _    => 10
+  _ | _    => 0
+}
+
+const vowels = ascii_set("AEIOU")
+const awkward_letters = ascii_set("JQVXZ")
+const real_words: Set<List<u8>> = Set.of(words.lexicon.map(word => copy word.bytes))
+
+// Chooses among equally strong moves, so that the street stays fun to read.
+fn charm(change: Change, today: [u8]) -> Int {
+  var points = today.split(' ').filter(word => real_words.has(word)).size
+  if vowels.has(change.from) == vowels.has(change.to) { points += 2 }
+  if awkward_letters.has(change.to) { points -= 1 }
+  points
+}
+
+pub fn best_move(street: Street, history: Timeline, own_targets: [Text], temper: Temper) -> Move
+    uses nothing {
+  require not history.is_full()
+  claim history.has_room(result.era)
+
+  turn = history.moves.size
+  original = street.original()
+  rumors = street.rumors()
+  stakes = guess.suspects(traveler_on(turn).opponent(), street, history).map(suspect => {
+    if own_targets.has(suspect.word) { 100 } else { -suspect.percent * temper.spite / 100 }
+  })
+
+  moves = candidates(original, history)
+  best = moves.max_by(move => {
+    today = history.adding(move).replay(original)
+    var strength = 0
+    for at, distance in words.distances(today, rumors) {
+      strength += stakes[at] * promise(distance, turn + 1 == total_turns)
+    }
+
+    // A late era is the easiest to work in, so a tie takes one away from the opponent.
+    (strength, charm(move.change, today), move.era.year)
+  })
+
+  best else panic("an era has room, and a sign has a letter to change")
+}

@@ -1,0 +1,33 @@
+import ./helpers { idle, small_street, timeline_of, visit }
+
+// The signs after the search has answered these moves.
+fn after_reply(moves: [Move], wanted: Str, temper: Temper = :keen) -> List<u8> {
+  history = timeline_of(moves)
+  reply = best_move(small_street(), history, [Text(wanted)], temper)
+  history.adding(reply).replay(small_street().original())
+}
+
+test "it finishes a word that's one letter away" {
+  expect words.shows(after_reply([visit(:saxon, 'M', 'W')], "WINK", each(Temper.all)), "WINK")
+}
+
+test "it feeds a later change when the direct way would be undone" {
+  // Any K that's made before the Victorians ends up as a T, but they turn a P into a K.
+  moves = [visit(:roman, 'M', 'W'), visit(:victorian, 'K', 'T'), visit(:victorian, 'P', 'K')]
+  expect words.shows(after_reply(moves, "WINK"), "WINK")
+}
+
+test "it spoils a word that its opponent has been building" {
+  moves = [visit(:roman, 'F', 'B'), idle(:tudor), visit(:saxon, 'E', 'A', :before('R'))]
+  expect small_street().shows(timeline_of(moves), "BARN")
+  expect not words.shows(after_reply(moves, "WINK"), "BARN")
+}
+
+test "whatever a move does to the signs, some candidate does too" (moves: List<Move>, move: Move) {
+  history = timeline_of(moves)
+  if not history.has_room(move.era) { return }
+  original = "THE QUICK BROWN FOX"
+  outcome = history.adding(move).replay(original)
+  expect outcome == history.replay(original)
+    or candidates(original, history).any(other => history.adding(other).replay(original) == outcome)
+}
