@@ -1,8 +1,9 @@
 // One duel: the secret words, the turns and the score.
 import random
+import ./rules
 import ./search { Temper }
 import ./street { Street, targets_each }
-import ./timeline { Era, Move, Timeline, Traveler, total_turns, traveler_on }
+import ./timeline { Move, Timeline, Traveler, total_turns, traveler_on }
 
 pub const last_turn_points = 3
 
@@ -17,8 +18,6 @@ pub type Game {
       and @computer_targets == old @computer_targets
       and @street == old @street
   }
-
-pub data EraIsFull { era: Era }
 
 // Each traveler gets rumors from different shops. The two may want the same shop's sign, but never
 // the same word.
@@ -50,12 +49,12 @@ pub fn Game.is_over(self) -> Bool { @history.is_full() }
 pub fn Game.next_traveler(self) -> Traveler { traveler_on(@history.moves.size) }
 
 pub fn Game.play(edit self, move: Move) {
-  claim succeeds == (old @history).has_room(move.era)
+  claim succeeds == rules.allows(old @history, move)
   claim if succeeds { @history.moves == old @history.moves + [move] }
   claim if succeeds { @next_traveler() != (old self).next_traveler() }
   claim if fails { identical(self, old self) }
 
-  if not @history.has_room(move.era) { fail EraIsFull { era: move.era } }
+  if rules.refusal(@history, move) is some(reason) { fail reason }
   @history.add(move)
 }
 
@@ -89,7 +88,7 @@ pub fn Game.suggest(self, temper: Temper) -> Move {
     result == search.best_move(@street, @history, @computer_targets, temper)
   }
 
-  claim @history.has_room(result.era)
+  claim rules.allows(@history, result)
 
   search.best_move(@street, @history, @targets(@next_traveler()), temper)
 }

@@ -23,7 +23,7 @@ test "each traveler is dealt three rumors of their own, from three shops" (seed:
 
 test "a visit to a full era is refused, and keeps the turn" {
   var game = game_after([idle(:tudor), idle(:tudor)])
-  expect game.play(idle(:tudor)) fails EraIsFull { era: :tudor }
+  expect game.play(idle(:tudor)) fails :era_is_full(:tudor)
   expect game.next_traveler() == :human
   game.play(idle(:roman))
   expect game.next_traveler() == :computer

@@ -23,7 +23,7 @@ test "each step toward a word makes it likelier" {
 }
 
 test "a step away from a word makes it less likely" {
-  expect chance_of("DEER", [visit(:roman, 'E', 'X', :before('L'))]) < 33
+  expect chance_of("DEER", [visit(:roman, 'E', 'U', :before('L'))]) < 33
 }
 
 test "the computer's own changes are no clue to the human's words" {

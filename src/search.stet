@@ -1,6 +1,7 @@
 // Finds a good move for one traveler, by trying every change that would alter a letter in every era
 // with room. It's given that traveler's own words, and has to guess the opponent's.
 import ./guess
+import ./rules
 import ./spelling { Change, Context, Letter, neighbors }
 import ./street { Street }
 import ./timeline { Era, Move, Timeline, total_turns, traveler_on }
@@ -27,17 +28,15 @@ fn sites(text: [u8]) -> Set<(Letter, Context)> {
 }
 
 fn candidates(original: [u8], history: Timeline) -> List<Move> {
-  claim every move in result { history.has_room(move.era) }
+  claim every move in result { rules.allows(history, move) }
 
   var moves = List<Move>(), text = copy original
   for era in Era.all {
     text = history.replay_era(era, text)
-    if not history.has_room(era) { continue }
     for (from, context) in sites(text) {
       for to in u8('A')..=u8('Z') {
-        if to != from {
-          moves.push(Move { era, change: Change { from, to, context } })
-        }
+        move = Move { era, change: Change { from, to, context } }
+        if rules.allows(history, move) { moves.push(move) }
       }
     }
   }
@@ -54,14 +53,12 @@ table promise(distance: Size, is_last_turn: Bool) -> Int {
   _ | _    => 0
 }
 
-const vowels = ascii_set("AEIOU")
 const awkward_letters = ascii_set("JQVXZ")
 const real_words: Set<List<u8>> = Set.of(words.lexicon.map(word => copy word.bytes))
 
 // Chooses among equally strong moves, so that the street stays fun to read.
 fn charm(change: Change, today: [u8]) -> Int {
   var points = today.split(' ').filter(word => real_words.has(word)).size
-  if vowels.has(change.from) == vowels.has(change.to) { points += 2 }
   if awkward_letters.has(change.to) { points -= 1 }
   points
 }
@@ -69,7 +66,7 @@ fn charm(change: Change, today: [u8]) -> Int {
 pub fn best_move(street: Street, history: Timeline, own_targets: [Text], temper: Temper) -> Move
     uses nothing {
   require not history.is_full()
-  claim history.has_room(result.era)
+  claim rules.allows(history, result)
 
   turn = history.moves.size
   original = street.original()

@@ -25,7 +25,7 @@ test "it spoils a word that its opponent has been building" {
 
 test "whatever a move does to the signs, some candidate does too" (moves: List<Move>, move: Move) {
   history = timeline_of(moves)
-  if not history.has_room(move.era) { return }
+  if not rules.allows(history, move) { return }
   original = "THE QUICK BROWN FOX"
   outcome = history.adding(move).replay(original)
   expect outcome == history.replay(original)

@@ -8,6 +8,9 @@ pub type Context = anywhere | before(Letter) | after(Letter) | at_start | at_end
 
 pub data Change { from: Letter, to: Letter, context: Context }
 
+// Y counts as a consonant.
+pub fn is_vowel(letter: u8) -> Bool { letter is 'A' | 'E' | 'I' | 'O' | 'U' }
+
 // What the letter at `at` becomes. Its neighbors are read as they were before the change.
 pub spec fn letter_after(change: Change, text: [u8], at: Int) -> u8 {
   require 0 <= at < text.size

@@ -1,4 +1,6 @@
 import ./helpers { timeline_of, visit }
+import ./rules
+import ./spelling { Context }
 
 test "a street has the fern, five other shops and 18 different rumors" (seed: u32) {
   var rng = random.new(seed)
@@ -22,4 +24,32 @@ test "a word counts on any shop's sign" {
   history = timeline_of([visit(:roman, 'U', 'A'), visit(:saxon, 'N', 'R'), visit(:tudor, 'S', 'N')])
   expect florist.sign(history) == "MIRD THE FERR".bytes
   expect street.shows(history, "BARN") and not street.shows(Timeline.new(), "BARN")
+}
+
+// Whether changes that each mend a wrong letter can turn `shown` into `word`.
+fn can_make(shown: [u8], word: Str, changes: Int) -> Bool {
+  if changes == 0 or shown == word.bytes { return shown == word.bytes }
+  var contexts: List<Context> = [:at_start, :at_end]
+  for letter in shown { contexts += [:before(letter), :after(letter)] }
+  for at, from in shown {
+    for context in contexts {
+      move = visit(:roman, from, word[at], context)
+      if rules.allows(Timeline.new(), move)
+          and can_make(move.change.apply(shown), word, changes - 1) {
+        return true
+      }
+    }
+  }
+
+  false
+}
+
+test "every possible rumor can be made in two changes" {
+  for (_, original) in trades {
+    rumors = words.lexicon.filter(word => words.distance(original, word) == rumor_distance)
+    expect rumors.size >= rumors_per_shop
+    for word in rumors {
+      expect original.words().any(shown => shown.size == word.size and can_make(shown, word, 2))
+    }
+  }
 }

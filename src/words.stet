@@ -1,4 +1,5 @@
 // The words that a traveler may want, and how far a text is from showing one.
+import ./spelling { is_vowel }
 
 const word_list = """
   ANT APE ARK AXE BAT BEE BIB BOG BUG BUN CAT COD COW CUB DEN DOG EAR EEL EGG ELF ELK EMU EWE FEZ
@@ -22,24 +23,24 @@ pub const lexicon: List<Text> = word_list.words().map(word => Text(word))
 // Whether `word` is one of the text's whole words.
 pub fn shows(text: [u8], word: Str) -> Bool { text.split(' ').any(shown => shown == word.bytes) }
 
-// The fewest letters that have to change before the text shows `word`. Returns none if the text
-// has no word of that length.
-pub fn distance(text: [u8], word: Str) -> Size? {
-  var nearest: Size? = none
-  for shown in text.split(' ') {
-    if shown.size != word.size { continue }
-    var differences: Size = 0
-    for at, letter in shown {
-      if letter != word[at] { differences += 1 }
-    }
-
-    nearest = min(nearest else differences, differences)
+// How many letters differ, or none if no changes could turn the one word into the other.
+fn differences(shown: [u8], word: Str) -> Size? {
+  if shown.size != word.size { return none }
+  var count: Size = 0
+  for at, letter in shown {
+    if is_vowel(letter) != is_vowel(word[at]) { return none }
+    if letter != word[at] { count += 1 }
   }
 
-  nearest
+  count
+}
+
+// The fewest letters that have to change before the text shows `word`, or none if it never could.
+pub fn distance(text: [u8], word: Str) -> Size? {
+  text.split(' ').filter_map(shown => differences(shown, word)).min()
 }
 
 // How far the street's text is from each of its rumors.
 pub fn distances(text: [u8], rumors: [Text]) -> List<Size> {
-  rumors.map(rumor => distance(text, rumor) else panic("a rumor is as long as a word on its sign"))
+  rumors.map(rumor => distance(text, rumor) else panic("a rumor never goes out of reach"))
 }

@@ -4,11 +4,12 @@ test "only a whole word is shown" {
   expect not shows("", "BAT")
 }
 
-test "a distance is to the nearest word of the same length" {
+test "a distance is to the nearest word with vowels in the same places" {
   expect distance("MIND THE FERN", "FERN") == 0
   expect distance("MIND THE FERN", "MINK") == 1
   expect distance("MIND THE FERN", "BARN") == 2
-  expect distance("MIND THE FERN", "FEZ") == 3
+  expect distance("MIND THE FERN", "GNU") == 3
+  expect distance("MIND THE FERN", "FEZ") is none
   expect distance("MIND FERN", "FEZ") is none
 }
 
