@@ -4,7 +4,10 @@
 SPEC.md is a brief. These are the answers chosen where it's silent.
 - **Which of two changes in one era replays first?** The one that was left first.
 - **What may a change do?** It turns one letter into another: everywhere, before or after a given
-  letter, or at the start or the end of a word. It never adds or drops a letter.
+  letter, or at the start or the end of a word. It never adds or drops a letter, and a vowel stays
+  a vowel and a consonant a consonant.
+- **May a change simply undo the last one?** No. The two letters of a change are off limits on the
+  next turn. Without that, self-play was mostly tit for tat.
 - **When does a word "appear"?** When it's a whole word on any sign.
 
 ## Rules that must always hold
@@ -14,6 +17,6 @@ SPEC.md is a brief. These are the answers chosen where it's silent.
 4. The computer never peeks: it infers my words only from the changes that I've made.
 5. We take turns to leave one change each. No change is ever lost, and one that's refused costs
    me nothing.
-6. I'm never stuck: until the game ends there's an era that I can visit.
+6. I'm never stuck: until the game ends there's a move that I can make.
 7. The deal is fair: nobody starts with a word on the street, and each word can be made in two
    changes.

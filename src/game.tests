@@ -1,4 +1,4 @@
-import ./helpers { idle, small_street, timeline_of, visit }
+import ./helpers { idle, other_idle, small_street, timeline_of, visit }
 
 fn game_after(moves: [Move]) -> Game {
   Game {
@@ -22,21 +22,25 @@ test "each traveler is dealt three rumors of their own, from three shops" (seed:
 }
 
 test "a visit to a full era is refused, and keeps the turn" {
-  var game = game_after([idle(:tudor), idle(:tudor)])
-  expect game.play(idle(:tudor)) fails :era_is_full(:tudor)
-  expect game.next_traveler() == :human
-  game.play(idle(:roman))
+  var game = game_after([idle(:tudor), other_idle(:tudor), idle(:tudor)])
+  expect game.play(other_idle(:tudor)) fails :era_is_full(:tudor)
   expect game.next_traveler() == :computer
+  game.play(other_idle(:roman))
+  expect game.next_traveler() == :human
 }
 
 test "a word earns a point after each turn, and three after the last" {
   var game = game_after([visit(:roman, 'F', 'B'), visit(:roman, 'M', 'W')])
   expect game.leader() is none
-  game.play(visit(:saxon, 'E', 'A', :before('R')))
-  game.play(visit(:saxon, 'D', 'K'))
+  game.play(visit(:norman, 'E', 'A', :before('R')))
+  game.play(visit(:norman, 'D', 'K'))
   expect (game.points("BARN"), game.points("WINK"), game.points("YAK")) == (2, 1, 0)
 
-  while not game.is_over() { game.play(idle(game.history.open_eras()[0])) }
+  while not game.is_over() {
+    game.play(idle(game.history.open_eras()[0]))
+    game.play(other_idle(game.history.open_eras()[0]))
+  }
+
   expect game.history.moves.size == 12
   expect (game.score(:human), game.score(:computer)) == (12, 11)
   expect game.leader() == :human
@@ -45,7 +49,7 @@ test "a word earns a point after each turn, and three after the last" {
 test "a word scores for its owner whoever made it, and keeps its points when it's undone" {
   game = game_after([
     visit(:tudor, 'M', 'W'),
-    idle(:saxon),
+    idle(:norman),
     visit(:tudor, 'D', 'K'),
     visit(:roman, 'M', 'F'),
   ])

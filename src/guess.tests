@@ -16,7 +16,7 @@ test "before any change, every rumor is equally likely" {
 
 test "each step toward a word makes it likelier" {
   first = visit(:roman, 'F', 'B')
-  second = visit(:saxon, 'E', 'A', :before('R'))
+  second = visit(:norman, 'E', 'A', :before('R'))
   expect chance_of("BARN", []) == 33
   expect chance_of("BARN", [first]) > 70
   expect chance_of("BARN", [first, idle(:tudor), second]) > 90
@@ -31,5 +31,5 @@ test "the computer's own changes are no clue to the human's words" {
 }
 
 test "a change that works by feeding a later one is a clue too" {
-  expect chance_of("BARN", [idle(:saxon), visit(:tudor, 'X', 'B'), visit(:roman, 'F', 'X')]) > 70
+  expect chance_of("BARN", [idle(:norman), visit(:tudor, 'X', 'B'), visit(:roman, 'F', 'X')]) > 70
 }

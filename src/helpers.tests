@@ -26,5 +26,6 @@ pub fn small_street() -> Street {
   }
 }
 
-// A move that changes none of that street's signs.
+// Two moves that change none of that street's signs, and may follow each other.
 pub fn idle(era: Era) -> Move { visit(era, 'Q', 'Z') }
+pub fn other_idle(era: Era) -> Move { visit(era, 'J', 'V') }

@@ -8,17 +8,17 @@ fn after_reply(moves: [Move], wanted: Str, temper: Temper = :keen) -> List<u8> {
 }
 
 test "it finishes a word that's one letter away" {
-  expect words.shows(after_reply([visit(:saxon, 'M', 'W')], "WINK", each(Temper.all)), "WINK")
+  expect words.shows(after_reply([visit(:norman, 'M', 'W')], "WINK", each(Temper.all)), "WINK")
 }
 
 test "it feeds a later change when the direct way would be undone" {
   // Any K that's made before the Victorians ends up as a T, but they turn a P into a K.
-  moves = [visit(:roman, 'M', 'W'), visit(:victorian, 'K', 'T'), visit(:victorian, 'P', 'K')]
+  moves = [visit(:victorian, 'K', 'T'), visit(:victorian, 'P', 'K'), visit(:roman, 'M', 'W')]
   expect words.shows(after_reply(moves, "WINK"), "WINK")
 }
 
 test "it spoils a word that its opponent has been building" {
-  moves = [visit(:roman, 'F', 'B'), idle(:tudor), visit(:saxon, 'E', 'A', :before('R'))]
+  moves = [visit(:roman, 'F', 'B'), idle(:tudor), visit(:norman, 'E', 'A', :before('R'))]
   expect small_street().shows(timeline_of(moves), "BARN")
   expect not words.shows(after_reply(moves, "WINK"), "BARN")
 }

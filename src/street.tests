@@ -21,7 +21,8 @@ test "a word counts on any shop's sign" {
   florist = Shop { trade: "florist", original: "MIND THE FERN", rumors: ["BARN"] }
   baker = Shop { trade: "baker", original: "HOT OAT BUNS", rumors: [] }
   street = Street { shops: [florist, baker] }
-  history = timeline_of([visit(:roman, 'U', 'A'), visit(:saxon, 'N', 'R'), visit(:tudor, 'S', 'N')])
+  history =
+    timeline_of([visit(:roman, 'U', 'A'), visit(:norman, 'N', 'R'), visit(:tudor, 'S', 'N')])
   expect florist.sign(history) == "MIRD THE FERR".bytes
   expect street.shows(history, "BARN") and not street.shows(Timeline.new(), "BARN")
 }

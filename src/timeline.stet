@@ -5,14 +5,12 @@ import ./spelling { Change, respelled }
 // The oldest comes first.
 pub table Era | title: Str  | year: Int | scene: Str {
   roman       | "Roman"     | 120       | "A stonecutter's chisel slips"
-  saxon       | "Saxon"     | 730       | "A monk nods off over his vellum"
   norman      | "Norman"    | 1086      | "A Domesday clerk mishears a shepherd"
   tudor       | "Tudor"     | 1540      | "A printer's apprentice drops a tray of type"
-  georgian    | "Georgian"  | 1755      | "A cat sits on Dr. Johnson's proofs"
   victorian   | "Victorian" | 1870      | "A telegraph key sticks"
 }
 
-pub const changes_per_era = 2
+pub const changes_per_era = 3
 pub const total_turns = changes_per_era * Era.all.size
 
 pub type Traveler = human | computer

@@ -11,7 +11,7 @@ test "an older change feeds a newer one that was played first" {
 test "an older change cancels a newer one that was played first" {
   newer = visit(:tudor, 'O', 'A', :before('T'))
   expect today("HOT POT", [newer]) == "HAT PAT"
-  expect today("HOT POT", [newer, visit(:saxon, 'T', 'P')]) == "HOP POP"
+  expect today("HOT POT", [newer, visit(:norman, 'T', 'P')]) == "HOP POP"
 }
 
 test "changes in one era replay in the order that they were left" {
@@ -20,7 +20,7 @@ test "changes in one era replay in the order that they were left" {
 }
 
 test "an era fills up by itself" {
-  history = timeline_of([visit(:norman, 'O', 'A'), visit(:norman, 'A', 'I')])
+  history = timeline_of([visit(:norman, 'O', 'A'); 3])
   expect Era.all.filter(era => not history.has_room(era)) == [:norman]
 }
 
