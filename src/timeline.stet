@@ -60,6 +60,9 @@ pub fn Timeline.as_of(self, turns: Size) -> Timeline {
   Timeline { moves: copy @moves[..turns] }
 }
 
+// An empty timeline is returned as it is.
+pub fn Timeline.before_last_turn(self) -> Timeline { @as_of(max(@moves.size - 1, 0)) }
+
 pub fn Timeline.add(edit self, move: Move) {
   proved require @has_room(move.era)
   claim @moves == old @moves + [move]
