@@ -5,8 +5,8 @@ import ./spelling { Change, respelled }
 // The oldest comes first.
 pub table Era | title: Str  | year: Int | scene: Str {
   roman       | "Roman"     | 120       | "A stonecutter's chisel slips"
-  norman      | "Norman"    | 1086      | "A Domesday clerk mishears a shepherd"
-  tudor       | "Tudor"     | 1540      | "A printer's apprentice drops a tray of type"
+  norman      | "Norman"    | 1086      | "A Domesday clerk nods off"
+  tudor       | "Tudor"     | 1540      | "A printer drops his type"
   victorian   | "Victorian" | 1870      | "A telegraph key sticks"
 }
 
@@ -33,9 +33,12 @@ pub type Timeline { pub readonly moves: List<Move> = [] }
 
 pub fn Timeline.new() -> Timeline { Timeline {} }
 
-pub fn Timeline.has_room(self, era: Era) -> Bool {
-  @moves.count(move => move.era == era) < changes_per_era
+// How many more changes an era can hold.
+pub fn Timeline.room(self, era: Era) -> Int {
+  changes_per_era - @moves.count(move => move.era == era)
 }
+
+pub fn Timeline.has_room(self, era: Era) -> Bool { @room(era) > 0 }
 
 pub fn Timeline.open_eras(self) -> List<Era> { Era.all.filter(era => @has_room(era)) }
 

@@ -40,6 +40,12 @@ pub fn distance(text: [u8], word: Str) -> Size? {
   text.split(' ').filter_map(shown => differences(shown, word)).min()
 }
 
+// The text's word that's fewest letters from `word`.
+pub fn nearest(text: [u8], word: Str) -> Text? {
+  fewest = try distance(text, word)
+  text.split(' ').first_where(shown => differences(shown, word) == fewest)?.utf8_lossy()
+}
+
 // How far the street's text is from each of its rumors.
 pub fn distances(text: [u8], rumors: [Text]) -> List<Size> {
   rumors.map(rumor => distance(text, rumor) else panic("a rumor never goes out of reach"))

@@ -1,5 +1,16 @@
 #!/bin/sh
-# Runs the built program, $PROGRAM.
+# Gives the built program, $PROGRAM, input that no player would type.
 set -eu
 
-"$PROGRAM" | grep -q 'MIND THE FERN'
+"$PROGRAM" < /dev/null > out
+grep -q 'MIND THE FERN' out
+grep -q 'You slip home' out
+
+# Bytes that aren't text, then a line of ten million letters, and then a move with no newline.
+{
+  printf '\377\376\000\033[2J\n'
+  head -c 10000000 /dev/zero | tr '\000' x
+  printf '\nroman F to B'
+} | "$PROGRAM" --seed 1 > out
+[ "$(grep -c 'Begin with an era' out)" = 2 ]
+grep -q 'MIND THE BERN' out

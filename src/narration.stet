@@ -1,0 +1,103 @@
+// What the game says to the player.
+import ./drawing
+import ./game { Game, last_turn_points }
+import ./guess
+import ./rules { Refusal }
+import ./street { targets_each }
+import ./timeline { Era, Move, Traveler, changes_per_era, total_turns, traveler_on }
+import ./words
+
+const rounds = total_turns / 2
+
+// The computer keeps weaker suspicions to itself.
+const percent_worth_saying = 45
+
+pub const help: Text = """
+  You and Dr. Quill each secretly want {targets_each} of the words in the shop windows to
+  appear on a sign. Take turns to visit an era and change its spelling. All the
+  changes then replay from oldest to newest, so yours can feed or cancel hers.
+
+  - After every turn, yours or hers, each of your words that's up earns 1 point.
+    After the last turn it earns {last_turn_points}. There are {rounds} rounds.
+  - A vowel (AEIOU) becomes a vowel, and a consonant a consonant.
+  - The two letters of a change are watched, and off limits, on the next turn.
+  - An era holds {changes_per_era} changes, which replay in the order that they were left.
+
+    tudor O to A before T    leave a change. In short: t o a before t
+                             Also: after T, at start, at end, or just O to A
+    try tudor O to A         see what a change would do, without playing it
+    street, hint, help, quit
+  """
+
+table name(traveler: Traveler) -> Str {
+  :human    => "You"
+  :computer => "Dr. Quill"
+}
+
+pub fn street(game: Game) -> Text { "\n{drawing.street_picture(game.street, game.history)}\n" }
+
+// How one of the player's words stands, as in "BARN (from BERN)".
+fn standing(game: Game, word: Str) -> Text {
+  if game.street.shows(game.history, word) { return "{word} (it's up!)" }
+  nearest = words.nearest(game.history.replay(game.street.original()), word)
+    else panic("a rumor never goes out of reach")
+  "{word} (from {nearest})"
+}
+
+// What the player needs to know to take a turn.
+pub fn briefing(game: Game) -> Text {
+  round = game.history.moves.size / 2 + 1
+  rooms = Era.all.map(era => "{era.title} {game.history.room(era)}")
+  watched = rules.watched_letters(game.history).map(letter => "{Char(letter)}")
+  var text = """
+    Round {round} of {rounds}. You have {game.score(:human).with_noun("point", "points")}.
+    You want {game.targets(:human).map(word => standing(game, word)).join(", ")}.
+    Room, oldest first: {rooms.join(", ")}.
+    """
+  if not watched.is_empty() { text += " Watched: {watched.join(" and ")}." }
+  text
+}
+
+pub fn refusal(reason: Refusal) -> Text {
+  match reason {
+    :same_letter => "That's the same letter. Pick a different one for it to become."
+    :vowel_and_consonant => "That would never catch on. Vowels (AEIOU) only trade with vowels."
+    :watched(letter) => "The scribes are watching {Char(letter)} this turn. Try another letter."
+    :era_is_full(era) => "The {era.title} era is full. Visit another."
+  }
+}
+
+// The move that was just played, and the street that it left.
+pub fn last_turn(game: Game) -> Text {
+  turn = game.history.moves.size - 1
+  Move { era, change } = game.history.moves[turn]
+  """
+    {name(traveler_on(turn))} visited the {era.title} era, in {era.year}. {era.scene}.
+    From then on, {change.describe()}.
+    {street(game)}
+    """
+}
+
+pub fn suspicions(game: Game) -> Text {
+  likely = guess.suspects(:human, game.street, game.history)
+    .filter(suspect => suspect.percent >= percent_worth_saying)
+    .sorted_by(suspect => -suspect.percent)
+  if likely.is_empty() { return "Dr. Quill can't tell what you're after." }
+  named = likely.first_items(targets_each).map(suspect => "{suspect.word} ({suspect.percent}%)")
+  "Dr. Quill suspects that you want {named.join(", ")}."
+}
+
+fn reveal_hand(game: Game, traveler: Traveler) -> Text {
+  hand = game.targets(traveler).map(word => "{word} ({game.points(word)})").join(", ")
+  "{name(traveler)} wanted {hand}: {game.score(traveler).with_noun("point", "points")}."
+}
+
+pub fn ending(game: Game) -> Text {
+  verdict = match game.leader() {
+    some(:human) => "You win! Everyone agrees that it has always been spelled that way."
+    some(:computer) => "Dr. Quill wins, and corrects your spelling on the way out."
+    none => "It's a draw. The sign painters would like a word with you both."
+  }
+
+  "The ink is dry.\n{reveal_hand(game, :human)}\n{reveal_hand(game, :computer)}\n{verdict}"
+}
