@@ -32,7 +32,8 @@ fn answer(edit game: Game, order: Command, rival: Temper) {
       imagined.play(move)
       Console.print("\nJust suppose...\n{narration.last_turn(imagined)}")
     }
-    :street | :history => Console.print("{narration.street(game)}\n{narration.briefing(game)}")
+    :history => Console.print(narration.chronicle(game))
+    :street => Console.print("{narration.street(game)}\n{narration.briefing(game)}")
     :hint => Console.print("The fern whispers: {command.line_for(game.suggest(:gentle))}")
     :help => Console.print(narration.help)
     :quit => Console.print("You slip home, and leave history unfinished.")

@@ -2,6 +2,7 @@
 import ./drawing
 import ./game { Game, last_turn_points }
 import ./guess
+import ./ripples { Ripple, Step }
 import ./rules { Refusal }
 import ./street { targets_each }
 import ./timeline { Era, Move, Traveler, changes_per_era, total_turns, traveler_on }
@@ -26,6 +27,7 @@ pub const help: Text = """
     tudor O to A before T    leave a change. In short: t o a before t
                              Also: after T, at start, at end, or just O to A
     try tudor O to A         see what a change would do, without playing it
+    history                  see every change, and how each era spells the signs
     street, hint, help, quit
   """
 
@@ -67,15 +69,46 @@ pub fn refusal(reason: Refusal) -> Text {
   }
 }
 
-// The move that was just played, and the street that it left.
+// The move that was just played, its ripples, and the street that it left.
 pub fn last_turn(game: Game) -> Text {
   turn = game.history.moves.size - 1
   Move { era, change } = game.history.moves[turn]
-  """
-    {name(traveler_on(turn))} visited the {era.title} era, in {era.year}. {era.scene}.
-    From then on, {change.describe()}.
-    {street(game)}
-    """
+  var text = "{name(traveler_on(turn))} visited the {era.title} era, in {era.year}. {era.scene}.\n"
+  text += "Suddenly {change.describe()}.\n"
+  for Ripple { effect, move } in ripples.of_last_turn(game.street.original(), game.history) {
+    text += "That {effect.name} a {move.era.title} change: {move.change.describe()}.\n"
+  }
+
+  text + street(game)
+}
+
+// Indented lines, with a few items on each.
+fn in_rows(items: [Text], per_row: Size) -> Text {
+  items.chunks(per_row).map(row => "    {row.join("  /  ")}\n").join("")
+}
+
+fn step_report(step: Step) -> Text {
+  heading = "  {name(traveler_on(step.turn))}: {step.move.change.describe()}"
+  respelled = step.respellings().map(((before, after)) => "{before} > {after}")
+  if respelled.is_empty() {
+    "{heading}, but there are none.\n"
+  } else {
+    "{heading}.\n{in_rows(respelled, 4)}"
+  }
+}
+
+// Each era's changes, and then the spelling that a new change there would work on.
+pub fn chronicle(game: Game) -> Text {
+  steps = ripples.steps(game.street.original(), game.history)
+  var signs = game.street.shops.map(shop => copy shop.original.bytes), text = ""
+  for era in Era.all {
+    text += "\n{era.title} era, {era.year}\n"
+    for step in steps.filter(step => step.move.era == era) { text += step_report(step) }
+    signs = signs.map(sign => game.history.replay_era(era, sign))
+    text += "  The era ends with:\n{in_rows(signs.map(sign => sign.utf8_lossy()), 3)}"
+  }
+
+  text
 }
 
 pub fn suspicions(game: Game) -> Text {
