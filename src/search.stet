@@ -54,10 +54,9 @@ table promise(distance: Size, is_last_turn: Bool) -> Int {
 }
 
 const awkward_letters = ascii_set("JQVXZ")
-const real_words: Set<List<u8>> = Set.of(words.lexicon.map(word => copy word.bytes))
 
 // Chooses among equally strong moves, so that the street stays fun to read.
-fn charm(change: Change, today: [u8]) -> Int {
+fn charm(change: Change, today: [u8], real_words: Set<List<u8>>) -> Int {
   var points = today.split(' ').filter(word => real_words.has(word)).size
   if awkward_letters.has(change.to) { points -= 1 }
   points
@@ -75,6 +74,9 @@ pub fn best_move(street: Street, history: Timeline, own_targets: [Text], temper:
     if own_targets.has(suspect.word) { 100 } else { -suspect.percent * temper.spite / 100 }
   })
 
+  var real_words = Set.of(words.lexicon.map(word => copy word.bytes))
+  for word in original.words() { real_words.add(copy word.bytes) }
+
   moves = candidates(original, history)
   best = moves.max_by(move => {
     today = history.adding(move).replay(original)
@@ -84,7 +86,7 @@ pub fn best_move(street: Street, history: Timeline, own_targets: [Text], temper:
     }
 
     // A late era is the easiest to work in, so a tie takes one away from the opponent.
-    (strength, charm(move.change, today), move.era.year)
+    (strength, charm(move.change, today, real_words), move.era.year)
   })
 
   best else panic("an era has room, and a sign has a letter to change")

@@ -31,3 +31,8 @@ test "whatever a move does to the signs, some candidate does too" (moves: List<M
   expect outcome == history.replay(original)
     or candidates(original, history).any(other => history.adding(other).replay(original) == outcome)
 }
+
+test "of two ways to make a word, it takes the one that spares the other signs" {
+  expect after_reply([visit(:norman, 'T', 'G', :at_end)], "DOG")
+    == "MIND THE FERN DOG OAG BUNS HEEL AND SOLE".bytes
+}

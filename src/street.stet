@@ -14,17 +14,17 @@ const trades: List<(Text, Text)> = [
   ("baker", "HOT OAT BUNS"),
   ("barber", "CUT AND COMB"),
   ("bank", "LEND AND SAVE"),
-  ("bookshop", "RARE OLD MAPS"),
+  ("bookshop", "GOOD OLD MAPS"),
   ("butcher", "BEST LEAN HAM"),
   ("cafe", "MINT TEA ROOM"),
-  ("chandler", "ROPE AND SAIL"),
+  ("chandler", "MAST AND SAIL"),
   ("chemist", "SORE FOOT BALM"),
   ("cinema", "LATE FILM NOW"),
   ("cobbler", "HEEL AND SOLE"),
   ("dairy", "COLD MILK BAR"),
   ("fishmonger", "WET COD SOLD"),
   ("garage", "FAST CAR WASH"),
-  ("grocer", "RIPE RED FIGS"),
+  ("grocer", "NEW PEA PODS"),
   ("gym", "GET FIT HERE"),
   ("hatter", "TOP HAT SALE"),
   ("laundry", "SOAK AND FOLD"),

@@ -6,7 +6,7 @@ const word_list = """
   FIB FIG FLY FOG FOX FUN GEM GNU GOO GUM HAM HAT HAY HEN HOG HUG HUT ICE IMP INK IVY JAM JIG JOY
   JUG KEG KEY LEG LOG MAP MOP MUD MUG NAP NUN NUT OAF OAK OWL PAW PEA PIE PIG PUG PUN RAM RAT RUG
   RUM SKY SPY SUN TEA TOE TOY TUB URN WAX WEB WIG YAK YAM ZOO
-  BARD BARN BATH BEAK BEAN BEAR BEEF BELL BIRD BLOB BOAR BOAT BONE BOOT BULL BURP CAKE CALF CAPE
+  BARD BARN BATH BEAK BEAN BEAR BEEF BELL BIRD BLOB BOAR BOAT BONE BOOT BULL BURP CAKE CALF CANE
   CARP CAVE CHIN CLAM CLAW CLOG COAL COIN COLT CORK CORN CRAB CROW DAFT DAWN DEER DODO DOOM DOVE
   DRUM DUCK DUKE DUSK DUST FANG FATE FAWN FEET FERN FIRE FISH FLEA FOAL FOOL FOOT FORK FORT FROG
   GERM GLUE GNAT GOAT GOLD GONG GOWN GRUB GULL HARE HARP HAWK HERO HIVE HONK HOOF HOOT HORN HOWL
