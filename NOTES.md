@@ -9,6 +9,9 @@ SPEC.md is a brief. These are the answers chosen where it's silent.
 - **May a change simply undo the last one?** No. The two letters of a change are off limits on the
   next turn. Without that, self-play was mostly tit for tat.
 - **When does a word "appear"?** When it's a whole word on any sign.
+- **What does the computer know of my words at the start?** Only what I know of its words: they're
+  three of the 18 rumors in the shop windows, from three different shops.
+- **Who wins?** Whoever has more points after six rounds. README.md has the scoring.
 
 ## Rules that must always hold
 1. Every sign is exactly its original text, passed through all the changes in era order.
@@ -20,3 +23,13 @@ SPEC.md is a brief. These are the answers chosen where it's silent.
 6. I'm never stuck: until the game ends there's a move that I can make.
 7. The deal is fair: nobody starts with a word on the street, and each word can be made in two
    changes.
+
+## Other rules
+- The travelers never want the same word, though they may fight over the same sign.
+- A word that's on two signs scores once, and a word keeps its points after it's spoiled.
+- A change that alters no sign is allowed. It serves as a pass, a bluff or a trap.
+- The computer's words and score stay hidden until the end, and aren't shown if I quit.
+- The computer's guess doesn't rule out its own words, so saying it aloud gives nothing away.
+- A hint costs nothing, and uses only what I know.
+- The end of the input is the same as `quit`, and exits with 0. Input that can't be read exits
+  with 1, and a bad option with 2.
