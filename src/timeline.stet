@@ -104,9 +104,7 @@ pub fn Timeline.replay_era(self, era: Era, text: [u8]) -> List<u8> {
   claim result == through_era(text, @moves, era)
 
   var spelled = copy text
-  for at, move in @moves {
-    invariant spelled == through_era(text, @moves[..at], era)
-
+  for move in @moves {
     if move.era == era { spelled = move.change.apply(spelled) }
   }
 
@@ -118,11 +116,7 @@ pub fn Timeline.replay(self, original: [u8]) -> List<u8> {
   claim result == through_history(original, @moves)
 
   var spelled = copy original
-  for at, era in Era.all {
-    invariant spelled == through_eras(original, @moves, at)
-
-    spelled = @replay_era(era, spelled)
-  }
+  for era in Era.all { spelled = @replay_era(era, spelled) }
 
   spelled
 }
