@@ -27,7 +27,7 @@ On that street, `tudor O to A before S` turns the first three shops into:
 - There are six rounds, and you go first. After every turn, yours or hers, each secret word that's
   on a sign earns its owner 1 point. After the last turn it earns 3. The higher score wins.
 - A vowel becomes a vowel, and a consonant a consonant. Y is a consonant.
-- The two letters of a change are off limits on the next turn, except after `before` or `after`.
+- After a change such as O to A, the next one may neither change nor make an O or an A.
 - An era holds three changes, which replay in the order that they were left. Once the late eras are
   full, you have to work through the changes that are in them.
 
