@@ -57,3 +57,55 @@ test "a bad option is refused" with scenarios {
     }
   })
 }
+
+test "quitting, or running out of input, says goodbye and nothing more" with scenarios {
+  moves = each("", "roman o e before l\nroman d k after l\n")
+  with_game(() => {
+    output = transcript("{moves}quit\nstreet\n")
+    expect output.ends_with("\nYour move?\nYou slip home, and leave history unfinished.\n")
+    expect transcript(moves) == output
+
+    // A word of hers may be on a sign by now, but nowhere else.
+    prose = output.lines().filter(line => not line.starts_with("|")).join("\n")
+    expect not Game.new(7).targets(:computer).any(word => prose.contains(word))
+  })
+}
+
+test "the points that I'm told of are mine" with scenarios {
+  with_game(() => {
+    // That makes my ELK, which is still up after her turn. Her CANE has earned just 1.
+    expect transcript("roman o e before l\nroman d k after l\n").contains("""
+      Round 3 of 6. You have 2 points.
+      You want ELK (it's up!), HUT (from GET), LIME (from HERE).
+      """)
+  })
+}
+
+test "a bluff fools Dr. Quill" with scenarios {
+  expect not Game.new(7).targets(:human).has("OWL")
+  with_game(() => {
+    expect transcript("roman l w after o\n").contains("suspects that you want OWL (64%).\n")
+  })
+}
+
+test "a hint finishes my word, and not hers" with scenarios {
+  with_game(() => {
+    // After this round, my ELK and her CANE are each a letter away.
+    opening = "roman o e before l\n"
+    (_, some(hint)) =
+      transcript("{opening}hint\n").cut_text("The fern whispers: ") else panic("there's a hint")
+    expect [" ELD MAPS ", " FANE "].all(sign => transcript(opening).contains(sign))
+    expect transcript("{opening}try {hint.lines()[0]}\n").contains(" ELK MAPS ")
+  })
+}
+
+test "a keen rival spoils a word that a gentle one spares, and gentle is the default"
+    with scenarios {
+  make_lord = "victorian f l at start\nvictorian l r before d\n"
+  with_game(() => {
+    gentle = transcript(make_lord, "--seed 2 --rival gentle")
+    expect gentle.contains("LORD (it's up!)")
+    expect transcript(make_lord, "--seed 2 --rival keen").contains("LORD (from LERN)")
+    expect transcript(make_lord, "--seed 2") == gentle
+  })
+}

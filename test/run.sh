@@ -14,3 +14,10 @@ grep -q 'You slip home' out
 } | "$PROGRAM" --seed 1 > out
 [ "$(grep -c 'Begin with an era' out)" = 2 ]
 grep -q 'MIND THE BERN' out
+
+# A folder can't be read. That's an error, and not the same as quitting.
+status=0
+"$PROGRAM" < . > out 2> error || status=$?
+[ "$status" = 1 ]
+grep -q '^fern: .*standard input' error
+[ "$(tail -n 1 out)" = 'Your move?' ]
