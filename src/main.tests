@@ -23,7 +23,8 @@ test "a whole game prints the street each turn, and ends by revealing both hands
     output = transcript(input, "--seed 7 --rival {rival.name}")
     expect output.count("= florist =") == 13
     expect output.count("Dr. Quill wanted") == 1
-    expect output.ends_with("{narration.street(game)}\n{narration.ending(game)}\n")
+    picture = narration.picture(game.street, game.history)
+    expect output.ends_with("{picture}\n{narration.ending(game)}\n")
   })
 }
 

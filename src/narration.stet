@@ -1,11 +1,12 @@
-// What the game says to the player.
+// What the game says to the player. A function that needs no secret takes the street and the
+// history, and not the game, so that it has none to give away.
 import ./drawing
 import ./game { Game, last_turn_points }
 import ./guess
 import ./ripples { Ripple, Step }
 import ./rules { Refusal }
-import ./street { targets_each }
-import ./timeline { Era, Move, Traveler, changes_per_era, total_turns, traveler_on }
+import ./street { Street, targets_each }
+import ./timeline { Era, Move, Timeline, Traveler, changes_per_era, total_turns, traveler_on }
 import ./words
 
 const rounds = total_turns / 2
@@ -36,12 +37,14 @@ table name(traveler: Traveler) -> Str {
   :computer => "Dr. Quill"
 }
 
-pub fn street(game: Game) -> Text { "\n{drawing.street_picture(game.street, game.history)}\n" }
+pub fn picture(street: Street, history: Timeline) -> Text {
+  "\n{drawing.street_picture(street, history)}\n"
+}
 
 // How one of the player's words stands, as in "BARN (from BERN)".
-fn standing(game: Game, word: Str) -> Text {
-  if game.street.shows(game.history, word) { return "{word} (it's up!)" }
-  nearest = words.nearest(game.history.replay(game.street.original()), word)
+fn standing(street: Street, history: Timeline, word: Str) -> Text {
+  if street.shows(history, word) { return "{word} (it's up!)" }
+  nearest = words.nearest(history.replay(street.original()), word)
     else panic("a rumor never goes out of reach")
   "{word} (from {nearest})"
 }
@@ -49,11 +52,12 @@ fn standing(game: Game, word: Str) -> Text {
 // What the player needs to know to take a turn.
 pub fn briefing(game: Game) -> Text {
   round = game.history.moves.size / 2 + 1
+  wanted = game.targets(:human).map(word => standing(game.street, game.history, word))
   rooms = Era.all.map(era => "{era.title} {game.history.room(era)}")
   watched = rules.watched_letters(game.history).map(letter => "{Char(letter)}")
   var text = """
     Round {round} of {rounds}. You have {game.score(:human).with_noun("point", "points")}.
-    You want {game.targets(:human).map(word => standing(game, word)).join(", ")}.
+    You want {wanted.join(", ")}.
     Room, oldest first: {rooms.join(", ")}.
     """
   if not watched.is_empty() { text += " Watched: {watched.join(" and ")}." }
@@ -70,16 +74,16 @@ pub fn refusal(reason: Refusal) -> Text {
 }
 
 // The move that was just played, its ripples, and the street that it left.
-pub fn last_turn(game: Game) -> Text {
-  turn = game.history.moves.size - 1
-  Move { era, change } = game.history.moves[turn]
+pub fn last_turn(street: Street, history: Timeline) -> Text {
+  turn = history.moves.size - 1
+  Move { era, change } = history.moves[turn]
   var text = "{name(traveler_on(turn))} visited the {era.title} era, in {era.year}. {era.scene}.\n"
   text += "Suddenly {change.describe()}.\n"
-  for Ripple { effect, move } in ripples.of_last_turn(game.street.original(), game.history) {
+  for Ripple { effect, move } in ripples.of_last_turn(street.original(), history) {
     text += "That {effect.name} a {move.era.title} change: {move.change.describe()}.\n"
   }
 
-  text + street(game)
+  text + picture(street, history)
 }
 
 // Indented lines, with a few items on each.
@@ -98,21 +102,21 @@ fn step_report(step: Step) -> Text {
 }
 
 // Each era's changes, and then the spelling that a new change there would work on.
-pub fn chronicle(game: Game) -> Text {
-  steps = ripples.steps(game.street.original(), game.history)
-  var signs = game.street.shops.map(shop => copy shop.original.bytes), text = ""
+pub fn chronicle(street: Street, history: Timeline) -> Text {
+  steps = ripples.steps(street.original(), history)
+  var signs = street.shops.map(shop => copy shop.original.bytes), text = ""
   for era in Era.all {
     text += "\n{era.title} era, {era.year}\n"
     for step in steps.filter(step => step.move.era == era) { text += step_report(step) }
-    signs = signs.map(sign => game.history.replay_era(era, sign))
+    signs = signs.map(sign => history.replay_era(era, sign))
     text += "  The era ends with:\n{in_rows(signs.map(sign => sign.utf8_lossy()), 3)}"
   }
 
   text
 }
 
-pub fn suspicions(game: Game) -> Text {
-  likely = guess.suspects(:human, game.street, game.history)
+pub fn suspicions(street: Street, history: Timeline) -> Text {
+  likely = guess.suspects(:human, street, history)
     .filter(suspect => suspect.percent >= percent_worth_saying)
     .sorted_by(suspect => -suspect.percent)
   if likely.is_empty() { return "Dr. Quill can't tell what you're after." }

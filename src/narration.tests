@@ -8,19 +8,20 @@ fn game_after(moves: [Move]) -> Game {
 
 test "a turn and the history both tell of a canceled change" {
   game = game_after([visit(:tudor, 'R', 'W', :before('N')), visit(:roman, 'N', 'M', :after('R'))])
-  expect last_turn(game).starts_with("""
+  expect last_turn(game.street, game.history).starts_with("""
     Dr. Quill visited the Roman era, in 120. A stonecutter's chisel slips.
     Suddenly every N after R becomes M.
     That cancels a Tudor change: every R before N becomes W.
     """)
-  expect chronicle(game).contains("""
+  story = chronicle(game.street, game.history)
+  expect story.contains("""
     Roman era, 120
       Dr. Quill: every N after R becomes M.
         FERN > FERM
       The era ends with:
         MIND THE FERM  /
     """)
-  expect chronicle(game).contains("1540\n  You: every R before N becomes W, but there are none.")
+  expect story.contains("1540\n  You: every R before N becomes W, but there are none.")
 }
 
 expect help.lines().all(line => line.size < 80)
