@@ -19,6 +19,9 @@ pub type Game {
       and @street == old @street
   }
 
+  // No change is ever lost or rewritten.
+  claim every method { (old @history.moves).is_prefix_of(@history.moves) }
+
 // Each traveler gets rumors from different shops. The two may want the same shop's sign, but never
 // the same word.
 pub fn Game.new(seed: u32) -> Game {

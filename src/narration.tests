@@ -24,4 +24,9 @@ test "a turn and the history both tell of a canceled change" {
   expect story.contains("1540\n  You: every R before N becomes W, but there are none.")
 }
 
+test "a refusal names the letter or the era" {
+  expect refusal(:watched('K')).contains("watching K this turn")
+  expect refusal(:era_is_full(:norman)).contains("Norman era is full")
+}
+
 expect help.lines().all(line => line.size < 80)
