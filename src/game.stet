@@ -2,7 +2,7 @@
 import random
 import ./rules
 import ./search { Temper }
-import ./street { Street, targets_each }
+import ./street { Street, is_up, targets_each }
 import ./timeline { Move, Timeline, Traveler, total_turns, traveler_on }
 
 pub const last_turn_points = 3
@@ -61,8 +61,22 @@ pub fn Game.play(edit self, move: Move) {
   @history.add(move)
 }
 
-// What a word has earned, over the turns that ended with it on the street.
+// A word earns 1 point for each turn that ends with it on the street, and 3 for the twelfth.
+pub spec fn earned(word: Str, street: Street, moves: [Move]) -> Int {
+  if moves.is_empty() { return 0 }
+  prize = if moves.size == 12 { 3 } else { 1 }
+  earlier = earned(word, street, moves[..moves.size - 1])
+  if is_up(word, street, moves) { earlier + prize } else { earlier }
+}
+
+pub spec fn Game.total_earned(self, traveler: Traveler) -> Int {
+  hand = if traveler == :human { @human_targets } else { @computer_targets }
+  hand.sum(word => earned(word, @street, @history.moves))
+}
+
 pub fn Game.points(self, word: Str) -> Int {
+  claim result == earned(word, @street, @history.moves)
+
   var points = 0
   for turns in 1..=@history.moves.size {
     if @street.shows(@history.as_of(turns), word) {
@@ -73,10 +87,18 @@ pub fn Game.points(self, word: Str) -> Int {
   points
 }
 
-pub fn Game.score(self, traveler: Traveler) -> Int { @targets(traveler).sum(word => @points(word)) }
+pub fn Game.score(self, traveler: Traveler) -> Int {
+  claim result == @total_earned(traveler)
+
+  @targets(traveler).sum(word => @points(word))
+}
 
 // Returns none for a tie.
 pub fn Game.leader(self) -> Traveler? {
+  claim every traveler: Traveler {
+    (result == traveler) == (@total_earned(traveler) > @total_earned(traveler.opponent()))
+  }
+
   lead = @score(:human) - @score(:computer)
   if lead > 0 { :human } else if lead < 0 { :computer } else { none }
 }

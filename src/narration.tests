@@ -1,4 +1,4 @@
-import ./helpers { visit }
+import ./helpers { idle, other_idle, visit }
 
 fn game_after(moves: [Move]) -> Game {
   var game = Game.new(7)
@@ -27,6 +27,28 @@ test "a turn and the history both tell of a canceled change" {
 test "a refusal names the letter or the era" {
   expect refusal(:watched('K')).contains("watching K this turn")
   expect refusal(:era_is_full(:norman)).contains("Norman era is full")
+}
+
+// The ending of a game in which both travelers pass after these rounds.
+fn ending_after(moves: [Move]) -> Text {
+  var game = game_after(moves)
+  while not game.is_over() {
+    game.play(idle(game.history.open_eras()[0]))
+    game.play(other_idle(game.history.open_eras()[0]))
+  }
+
+  ending(game)
+}
+
+test "the ending tells of a win, a loss or a draw" {
+  expect ending_after([visit(:roman, 'O', 'E'), visit(:roman, 'D', 'K')]) == """
+    The ink is dry.
+    You wanted ELK (13), HUT (0), LIME (0): 13 points.
+    Dr. Quill wanted CANE (0), MOSS (0), SALT (0): 0 points.
+    You win! Everyone agrees that it has always been spelled that way.
+    """
+  expect ending_after([visit(:roman, 'I', 'A'), visit(:roman, 'F', 'C')]).contains("Quill wins")
+  expect ending_after([]).contains("It's a draw")
 }
 
 expect help.lines().all(line => line.size < 80)

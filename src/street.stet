@@ -1,6 +1,6 @@
 // The modern street, which both travelers can see.
 import random
-import ./timeline { Timeline, through_history }
+import ./timeline { Move, Timeline, through_history }
 import ./words
 
 pub const targets_each = 3
@@ -47,7 +47,16 @@ pub fn Shop.sign(self, history: Timeline) -> List<u8> {
   history.replay(@original)
 }
 
+// Whether these moves leave `word` on some sign, as a whole word.
+pub spec fn is_up(word: Str, street: Street, moves: [Move]) -> Bool {
+  any shop in street.shops {
+    through_history(shop.original.bytes, moves).parts(' ').has(word.bytes)
+  }
+}
+
 pub fn Street.shows(self, history: Timeline, word: Str) -> Bool {
+  claim result == is_up(word, self, history.moves)
+
   @shops.any(shop => words.shows(shop.sign(history), word))
 }
 

@@ -21,7 +21,11 @@ const word_list = """
 pub const lexicon: List<Text> = word_list.words().map(word => Text(word))
 
 // Whether `word` is one of the text's whole words.
-pub fn shows(text: [u8], word: Str) -> Bool { text.split(' ').any(shown => shown == word.bytes) }
+pub fn shows(text: [u8], word: Str) -> Bool {
+  claim result == text.parts(' ').has(word.bytes)
+
+  text.split(' ').any(shown => shown == word.bytes)
+}
 
 // How many letters differ, or none if no changes could turn the one word into the other.
 fn differences(shown: [u8], word: Str) -> Size? {
