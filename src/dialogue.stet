@@ -1,6 +1,6 @@
 // What the game does and says in reply to each command.
 import ./command { Command }
-import ./game { Game }
+import ./game { Game, look_alike }
 import ./narration
 import ./search { Temper }
 
@@ -31,4 +31,28 @@ pub fn answer(edit game: Game, order: Command, rival: Temper) -> Text uses nothi
     :help => narration.help
     :quit => "You slip home, and leave history unfinished."
   }
+}
+
+// Nothing calls the two functions below. Each states a rule about secrets by running two games side
+// by side, and is proved to return true for every such pair.
+
+// Whatever words the player holds, the computer voices the same guess and makes the same move.
+pub fn rival_never_peeks(edit one: Game, edit other: Game, rival: Temper) -> Bool fails nothing {
+  proved require look_alike(:computer, one, other) and one.next_traveler() == :computer
+  claim result
+
+  said = rival_turn(edit one, rival)
+  said_otherwise = rival_turn(edit other, rival)
+  said == said_otherwise and one.history == other.history
+}
+
+// Until the game is over, the computer's words show in no reply, except by the move that it makes.
+pub fn replies_keep_secret(edit one: Game, edit other: Game, order: Command, rival: Temper) -> Bool
+    fails nothing {
+  proved require look_alike(:human, one, other) and one.next_traveler() == :human
+  claim result
+
+  said = answer(edit one, order, rival)
+  said_otherwise = answer(edit other, order, rival)
+  said == said_otherwise or one.history != other.history or one.is_over()
 }

@@ -40,7 +40,17 @@ fn deal(edit piles: List<List<Text>>, edit rng: random.Rng) -> List<Text> {
   hand.sorted()
 }
 
+// Whether two games agree in all that this traveler knows. The opponent's words may differ.
+pub spec fn look_alike(traveler: Traveler, one: Game, other: Game) -> Bool {
+  one.street == other.street
+    and one.history == other.history
+    and one.targets(traveler) == other.targets(traveler)
+}
+
 pub fn Game.targets(self, traveler: Traveler) -> [Text] {
+  // The claims about secrets and scores rely on this.
+  claim result == if traveler == :human { @human_targets } else { @computer_targets }
+
   match traveler {
     :human => @human_targets
     :computer => @computer_targets
@@ -70,8 +80,7 @@ pub spec fn earned(word: Str, street: Street, moves: [Move]) -> Int {
 }
 
 pub spec fn Game.total_earned(self, traveler: Traveler) -> Int {
-  hand = if traveler == :human { @human_targets } else { @computer_targets }
-  hand.sum(word => earned(word, @street, @history.moves))
+  @targets(traveler).sum(word => earned(word, @street, @history.moves))
 }
 
 pub fn Game.points(self, word: Str) -> Int {
