@@ -2,7 +2,9 @@
 import ./command { Command }
 import ./game { Game, look_alike }
 import ./narration
+import ./rules
 import ./search { Temper }
+import ./timeline { Traveler }
 
 // The computer says what it suspects, and then plays.
 fn rival_turn(edit game: Game, rival: Temper) -> Text {
@@ -12,6 +14,21 @@ fn rival_turn(edit game: Game, rival: Temper) -> Text {
 }
 
 pub fn answer(edit game: Game, order: Command, rival: Temper) -> Text uses nothing {
+  proved require game.next_traveler() == :human and not game.is_over()
+  claim game.next_traveler() == :human
+  claim game.street == (old game).street
+  claim every traveler: Traveler { game.targets(traveler) == (old game).targets(traveler) }
+
+  // An allowed move is followed by one of the computer's, which comes from its own words and the
+  // chosen temper. Any other command costs nothing.
+  claim if order is :play(move) and rules.allows((old game).history, move) {
+    midway = (old game).history.adding(move)
+    reply = search.best_move(game.street, midway, game.targets(:computer), rival)
+    game.history.moves == (old game).history.moves + [move, reply]
+  } else {
+    identical(game, old game)
+  }
+
   match order {
     :play(move) => {
       game.play(move) catch reason { return narration.refusal(reason) }
@@ -49,7 +66,9 @@ pub fn rival_never_peeks(edit one: Game, edit other: Game, rival: Temper) -> Boo
 // Until the game is over, the computer's words show in no reply, except by the move that it makes.
 pub fn replies_keep_secret(edit one: Game, edit other: Game, order: Command, rival: Temper) -> Bool
     fails nothing {
-  proved require look_alike(:human, one, other) and one.next_traveler() == :human
+  proved require look_alike(:human, one, other)
+    and one.next_traveler() == :human
+    and not one.is_over()
   claim result
 
   said = answer(edit one, order, rival)

@@ -25,6 +25,8 @@ pub type Game {
 // Each traveler gets rumors from different shops. The two may want the same shop's sign, but never
 // the same word.
 pub fn Game.new(seed: u32) -> Game {
+  claim result.history.moves.is_empty() and result.next_traveler() == :human
+
   var rng = random.new(seed)
   street = Street.generate(edit rng)
   var piles = street.shops.map(shop => shop.rumors)

@@ -18,7 +18,15 @@ data Options {
 
 Options is cli.Cli { rival as "--rival" }
 
+// The words are dealt once, and only `dialogue.answer`, which is proved to keep them secret, may
+// look at them or play a move.
+claim before Game.new(_) { Game.new never called }
+claim never uses Game.targets except [dialogue.answer]
+claim never uses Game.play except [dialogue.answer]
+
 fn duel(seed: u32, rival: Temper) {
+  claim before dialogue.answer(_, _, temper) { temper == rival }
+
   var game = Game.new(seed), input = io.stdin()
   Console.print("MIND THE FERN (seed {seed})\n\n{narration.help}")
   Console.print(dialogue.answer(edit game, :street, rival))
