@@ -6,6 +6,10 @@ import ./rules
 import ./search { Temper }
 import ./timeline { Traveler }
 
+fn briefing(game: Game) -> Text {
+  narration.briefing(game.street, game.history, game.targets(:human), game.score(:human))
+}
+
 // The computer says what it suspects, and then plays.
 fn rival_turn(edit game: Game, rival: Temper) -> Text {
   suspicions = narration.suspicions(game.street, game.history)
@@ -34,7 +38,7 @@ pub fn answer(edit game: Game, order: Command, rival: Temper) -> Text uses nothi
       game.play(move) catch reason { return narration.refusal(reason) }
       mine = narration.last_turn(game.street, game.history)
       hers = rival_turn(edit game, rival)
-      summary = if game.is_over() { narration.ending(game) } else { narration.briefing(game) }
+      summary = if game.is_over() { narration.ending(game) } else { briefing(game) }
       "\n{mine}\n{hers}\n{summary}"
     }
     :preview(move) => {
@@ -43,7 +47,7 @@ pub fn answer(edit game: Game, order: Command, rival: Temper) -> Text uses nothi
       "\nJust suppose...\n{narration.last_turn(imagined.street, imagined.history)}"
     }
     :history => narration.chronicle(game.street, game.history)
-    :street => "{narration.picture(game.street, game.history)}\n{narration.briefing(game)}"
+    :street => "{narration.picture(game.street, game.history)}\n{briefing(game)}"
     :hint => "The fern whispers: {command.line_for(game.suggest(:gentle))}"
     :help => narration.help
     :quit => "You slip home, and leave history unfinished."
@@ -73,5 +77,8 @@ pub fn replies_keep_secret(edit one: Game, edit other: Game, order: Command, riv
 
   said = answer(edit one, order, rival)
   said_otherwise = answer(edit other, order, rival)
+  prove if one.history == other.history { look_alike(:human, one, other) }
+  prove if one.history == other.history { one.total_earned(:human) == other.total_earned(:human) }
+  prove said == said_otherwise or one.history != other.history or one.is_over() by { cases order }
   said == said_otherwise or one.history != other.history or one.is_over()
 }

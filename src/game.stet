@@ -13,6 +13,9 @@ pub type Game {
   human_targets: List<Text>,
   computer_targets: List<Text>,
 }
+  // Each traveler wants three of the street's rumors, and starts with none of them on a sign.
+  claim is_fair_hand(@human_targets, @street) and is_fair_hand(@computer_targets, @street)
+
   claim every method {
     @human_targets == old @human_targets
       and @computer_targets == old @computer_targets
@@ -21,6 +24,12 @@ pub type Game {
 
   // No change is ever lost or rewritten.
   claim every method { (old @history.moves).is_prefix_of(@history.moves) }
+
+spec fn is_fair_hand(hand: [Text], street: Street) -> Bool {
+  hand.size == 3 and every word in hand {
+    street.shops.any(shop => shop.rumors.has(word)) and not is_up(word, street, [])
+  }
+}
 
 // Each traveler gets rumors from different shops. The two may want the same shop's sign, but never
 // the same word.
@@ -35,7 +44,17 @@ pub fn Game.new(seed: u32) -> Game {
   Game { street, history: Timeline.new(), human_targets, computer_targets }
 }
 
+spec fn is_in_piles(word: Text, piles: [List<Text>]) -> Bool {
+  any pile in piles { pile.has(word) }
+}
+
 fn deal(edit piles: List<List<Text>>, edit rng: random.Rng) -> List<Text> {
+  claim result.size == targets_each
+  claim every word in result { is_in_piles(word, old piles) }
+  claim every pile in piles {
+    every word in pile { is_in_piles(word, old piles) }
+  }
+
   rng.shuffle(edit piles)
   var hand = List<Text>()
   for edit pile in piles[..targets_each] { hand.push(pile.remove(rng.below(pile.size))) }

@@ -50,13 +50,13 @@ fn standing(street: Street, history: Timeline, word: Str) -> Text {
 }
 
 // What the player needs to know to take a turn.
-pub fn briefing(game: Game) -> Text {
-  round = game.history.moves.size / 2 + 1
-  wanted = game.targets(:human).map(word => standing(game.street, game.history, word))
-  rooms = Era.all.map(era => "{era.title} {game.history.room(era)}")
-  watched = rules.watched_letters(game.history).map(letter => "{Char(letter)}")
+pub fn briefing(street: Street, history: Timeline, targets: [Text], score: Int) -> Text {
+  round = history.moves.size / 2 + 1
+  wanted = targets.map(word => standing(street, history, word))
+  rooms = Era.all.map(era => "{era.title} {history.room(era)}")
+  watched = rules.watched_letters(history).map(letter => "{Char(letter)}")
   var text = """
-    Round {round} of {rounds}. You have {game.score(:human).with_noun("point", "points")}.
+    Round {round} of {rounds}. You have {score.with_noun("point", "points")}.
     You want {wanted.join(", ")}.
     Room, oldest first: {rooms.join(", ")}.
     """

@@ -65,7 +65,16 @@ pub fn Street.rumors(self) -> List<Text> { @shops.flat_map(shop => shop.rumors) 
 // All the original signs as one text, which replays as they do since no change crosses a space.
 pub fn Street.original(self) -> Text { @shops.map(shop => shop.original).join(" ") }
 
+// Whether no rumor is on any of the original signs.
+pub spec fn Street.gives_no_head_start(self) -> Bool {
+  every shop in @shops {
+    every rumor in shop.rumors { not is_up(rumor, self, []) }
+  }
+}
+
 pub fn Street.generate(edit rng: random.Rng) -> Street {
+  claim result.gives_no_head_start()
+
   // Now and then a shop's neighbors leave it too few rumors, and other shops are tried.
   loop {
     var chosen = rng.sample(trades[1..], shops_per_street - 1)
@@ -75,10 +84,18 @@ pub fn Street.generate(edit rng: random.Rng) -> Street {
 }
 
 fn with_rumors(chosen: [(Text, Text)], edit rng: random.Rng) -> Street? {
+  claim if result is some(street) { street.gives_no_head_start() }
+
   all_signs = chosen.map(((_, original)) => original).join(" ")
   var unused = words.lexicon.filter(word => words.distance(all_signs, word) == rumor_distance)
   var shops = List<Shop>()
-  for (trade, original) in chosen {
+  for at, (trade, original) in chosen {
+    invariant shops.size == at and every i in 0..at { shops[i].original == chosen[i].1 }
+    invariant every word in unused { not all_signs.bytes.parts(' ').has(word.bytes) }
+    invariant every shop in shops {
+      every word in shop.rumors { not all_signs.bytes.parts(' ').has(word.bytes) }
+    }
+
     nearby = unused.filter(word => words.distance(original, word) == rumor_distance)
     if nearby.size < rumors_per_shop { return none }
     rumors = rng.sample(nearby, rumors_per_shop).sorted()
@@ -86,5 +103,22 @@ fn with_rumors(chosen: [(Text, Text)], edit rng: random.Rng) -> Street? {
     shops.push(Shop { trade, original, rumors })
   }
 
+  proof joining_keeps_words(chosen.map(((_, original)) => original))
+  prove every shop in shops {
+    through_history(shop.original.bytes, []) == shop.original.bytes
+  }
+
   Street { shops }
+}
+
+proof fn joining_keeps_words(signs: [Text]) {
+  claim every sign in signs {
+    every word in sign.bytes.parts(' ') { signs.join(" ").parts(' ').has(word) }
+  }
+
+  if signs.size > 1 {
+    rest = signs[..signs.size - 1]
+    joining_keeps_words(rest)
+    parts_join(rest.join(" "), ' ', signs[signs.size - 1].bytes)
+  }
 }

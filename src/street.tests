@@ -17,6 +17,11 @@ test "a street has the fern, five other shops and 18 different rumors" (seed: u3
   }
 }
 
+test "shops that would have to share a rumor make no street" {
+  var rng = random.new(1)
+  expect with_rumors(List.filled(words.lexicon.size, trades[0]), edit rng) is none
+}
+
 test "a word counts on any shop's sign" {
   florist = Shop { trade: "florist", original: "MIND THE FERN", rumors: ["BARN"] }
   baker = Shop { trade: "baker", original: "HOT OAT BUNS", rumors: [] }

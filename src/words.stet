@@ -29,6 +29,8 @@ pub fn shows(text: [u8], word: Str) -> Bool {
 
 // How many letters differ, or none if no changes could turn the one word into the other.
 fn differences(shown: [u8], word: Str) -> Size? {
+  claim (result == 0) == (shown == word.bytes)
+
   if shown.size != word.size { return none }
   var count: Size = 0
   for at, letter in shown {
@@ -41,7 +43,12 @@ fn differences(shown: [u8], word: Str) -> Size? {
 
 // The fewest letters that have to change before the text shows `word`, or none if it never could.
 pub fn distance(text: [u8], word: Str) -> Size? {
-  text.split(' ').filter_map(shown => differences(shown, word)).min()
+  claim if text.parts(' ').has(word.bytes) { result == 0 }
+
+  counts = text.split(' ').filter_map(shown => differences(shown, word))
+  prove counts == text.parts(' ').filter_map(shown => differences(shown, word))
+  prove if text.parts(' ').has(word.bytes) { counts.has(0) }
+  counts.min()
 }
 
 // The text's word that's fewest letters from `word`.
