@@ -1,13 +1,15 @@
 #!/usr/bin/env python3
 """Plays whole duels against the built program, and referees them from what it prints.
 
-The referee works out every street and score for itself, with regular expressions.
+The referee works out every street, score and refusal for itself, with regular expressions.
 """
 import os
 import random
 import re
 import subprocess
 
+YEARS = {"roman": "120", "norman": "1086", "tudor": "1540", "victorian": "1870"}
+SIGN = re.compile(r"\| +([A-Z][A-Z ]+[A-Z]) +\|")
 CHANGE = re.compile(
     r"(You|Dr\. Quill) visited the \w+ era, in (\d+)\..*\n"
     r"Suddenly every (\w) (.*?) ?becomes (\w)\."
@@ -15,11 +17,22 @@ CHANGE = re.compile(
 
 
 def random_move(rng):
-    era = rng.choice(["roman", "norman", "tudor", "victorian"])
+    era = rng.choice(list(YEARS))
     old, new = rng.sample(rng.choice(["AEIOU", "BDFLMNRST", "AET"]), 2)
     letter = rng.choice("AEONRT")
     context = rng.choice(["", "", f"before {letter}", f"after {letter}", "at start", "at end"])
     return f"{era} {old} to {new} {context}\n"
+
+
+def random_question(rng):
+    return rng.choice(["street\n", "history\n", "hint\n", f"try {random_move(rng)}"])
+
+
+def as_change(move):
+    """The player's move, as CHANGE would find it in the story of their turn."""
+    era, old, _, new, *place = move.split()
+    context = re.sub(r"at (\w+)", r"that \1s a word", " ".join(place))
+    return "You", YEARS[era], old, context, new
 
 
 def pattern(letter, context):
@@ -40,12 +53,107 @@ def replay(sign, changes):
     return sign
 
 
+def room(year, changes):
+    return 3 - sum(change[1] == year for change in changes)
+
+
+def watched(changes):
+    return [changes[-1][2], changes[-1][4]] if changes else []
+
+
+def objections(change, changes):
+    """A phrase from the refusal for each rule that the change breaks."""
+    _, year, old, _, new = change
+    found = [f"watching {letter} " for letter in (old, new) if letter in watched(changes)]
+    if old == new:
+        found.append("same letter")
+    if (old in "AEIOU") != (new in "AEIOU"):
+        found.append("only trade with vowels")
+    if room(year, changes) == 0:
+        found.append("era is full")
+    return found
+
+
+def check_briefing(reply, originals, changes):
+    street = " ".join(originals)
+    streets = [replay(street, changes[:turns]).split() for turns in range(len(changes) + 1)]
+    status, wants, rooms = reply.splitlines()[-3:]
+    hand = dict(re.findall(r"(\w+) \((.*?)\)", wants))
+    points = sum(word in shown for word in hand for shown in streets)
+    noun = "point" if points == 1 else "points"
+    assert status == f"Round {len(changes) // 2 + 1} of 6. You have {points} {noun}."
+
+    for word, standing in hand.items():
+        shape = "".join("[AEIOU]" if letter in "AEIOU" else "[^AEIOU]" for letter in word)
+        sources = [shown for shown in streets[-1] if re.fullmatch(shape, shown)]
+        nearest = min(sources, key=lambda shown: sum(a != b for a, b in zip(shown, word)))
+        assert standing == ("it's up!" if nearest == word else f"from {nearest}")
+
+    spaces = ", ".join(f"{era.title()} {room(year, changes)}" for era, year in YEARS.items())
+    warning = f" Watched: {' and '.join(watched(changes))}." if changes else ""
+    assert rooms == f"Room, oldest first: {spaces}.{warning}"
+
+
+def check_history(reply, originals, changes):
+    chapters = reply.strip().split("\n\n")
+    assert len(chapters) == len(YEARS)
+    for chapter, (era, year) in zip(chapters, YEARS.items()):
+        story, signs = chapter.split("The era ends with:")
+        assert story.startswith(f"{era.title()} era, {year}\n")
+        told = re.findall(r"  (.*): every (\w) (.*?) ?becomes (\w)", story)
+        assert told == [(who, *what) for who, when, *what in changes if when == year]
+
+        so_far = [change for change in changes if int(change[1]) <= int(year)]
+        assert re.findall(r"\w[\w ]+\w", signs) == [replay(sign, so_far) for sign in originals]
+
+
+def check_reply(line, reply, originals, changes):
+    """Checks the reply to one typed line, and returns the changes that it added to history."""
+    if line == "street\n":
+        assert SIGN.findall(reply) == [replay(sign, changes) for sign in originals]
+        check_briefing(reply, originals, changes)
+        return []
+    if line == "history\n":
+        check_history(reply, originals, changes)
+        return []
+    if line == "hint\n":
+        assert not objections(as_change(reply.removeprefix("The fern whispers: ")), changes)
+        return []
+
+    mine = as_change(line.removeprefix("try "))
+    if reasons := objections(mine, changes):
+        assert reply.count("\n") == 1 and any(reason in reply for reason in reasons)
+        return []
+    if line.startswith("try "):
+        assert CHANGE.findall(reply) == [mine]
+        assert SIGN.findall(reply) == [replay(sign, changes + [mine]) for sign in originals]
+        return []
+
+    played, hers = CHANGE.findall(reply)
+    assert played == mine and not objections(hers, changes + [mine])
+    if len(changes) + 2 < 12:
+        check_briefing(reply, originals, changes + [mine, hers])
+    return [mine, hers]
+
+
+def check_dialogue(lines, output):
+    """Checks each reply, and returns just the opening and the rounds that were played."""
+    story, *replies = output.split("Your move?\n")
+    originals, changes = SIGN.findall(story), []
+    check_briefing(story, originals, changes)
+    for line, reply in zip(lines, replies):
+        if added := check_reply(line, reply, originals, changes):
+            changes += added
+            story += reply
+    return story
+
+
 def referee(output):
     """Checks one duel, and returns the two scores."""
     changes = CHANGE.findall(output)
     assert [change[0] for change in changes] == ["You", "Dr. Quill"] * 6
 
-    signs = re.findall(r"\| +([A-Z][A-Z ]+[A-Z]) +\|", output)
+    signs = SIGN.findall(output)
     streets = [[replay(sign, changes[:turns]) for sign in signs[:6]] for turns in range(13)]
     assert len(signs) == 6 * 13 and signs == sum(streets, [])
 
@@ -70,11 +178,12 @@ def referee(output):
 results = []
 for seed in range(40):
     rng = random.Random(seed)
-    moves = "".join(random_move(rng) for _ in range(500))
+    moves = [random_move(rng) for _ in range(500)]
+    lines = [line for move in moves for line in (random_question(rng), move)]
     command = [os.environ["PROGRAM"], "--seed", str(seed), "--rival", ["gentle", "keen"][seed % 2]]
-    output = subprocess.run(command, input=moves, text=True, capture_output=True, check=True).stdout
+    output = subprocess.check_output(command, input="".join(lines), text=True)
     try:
-        results.append(referee(output))
+        results.append(referee(check_dialogue(lines, output)))
     except AssertionError:
         print(output)
         raise
