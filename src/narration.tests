@@ -29,6 +29,25 @@ test "a refusal names the letter or the era" {
   expect refusal(:era_is_full(:norman)).contains("Norman era is full")
 }
 
+test "she names her three strongest suspicions, strongest first, and no weak ones" {
+  game = game_after([
+    visit(:victorian, 'N', 'M'),
+    visit(:victorian, 'I', 'A'),
+    visit(:victorian, 'D', 'K', :at_end),
+    visit(:tudor, 'T', 'S', :at_end),
+    visit(:tudor, 'O', 'E'),
+    visit(:tudor, 'K', 'T', :at_end),
+    visit(:norman, 'F', 'L', :at_start),
+    visit(:norman, 'O', 'A'),
+    visit(:norman, 'I', 'U'),
+  ])
+  expect [0, 5, 9].map(turns => suspicions(game.street, game.history.as_of(turns))) == [
+    "Dr. Quill can't tell what you're after.",
+    "Dr. Quill suspects that you want ELK (88%), LIME (59%).",
+    "Dr. Quill suspects that you want LIME (91%), ELK (86%), HUT (50%).",
+  ]
+}
+
 // The ending of a game in which both travelers pass after these rounds.
 fn ending_after(moves: [Move]) -> Text {
   var game = game_after(moves)
