@@ -1,4 +1,4 @@
-import ./helpers { idle, small_street, timeline_of, visit }
+import ./helpers { idle, other_idle, small_street, timeline_of, visit }
 
 // The signs after the search has answered these moves.
 fn after_reply(moves: [Move], wanted: Str, temper: Temper = :keen) -> List<u8> {
@@ -35,4 +35,42 @@ test "whatever a move does to the signs, some candidate does too" (moves: List<M
 test "of two ways to make a word, it takes the one that spares the other signs" {
   expect after_reply([visit(:norman, 'T', 'G', :at_end)], "DOG")
     == "MIND THE FERN DOG OAG BUNS HEEL AND SOLE".bytes
+}
+
+test "every letter can be changed, and every letter can be made" {
+  changes = candidates("PACK MY BOX WITH FIVE DOZEN LIQUOR JUGS", Timeline.new())
+    .map(move => (move.change.from, move.change.to))
+  expect Set.of(changes).size == 5 * 4 + 21 * 20
+}
+
+test "on the human's turn, it spoils the word that the computer built, and not a bluff of its own" {
+  moves = [
+    visit(:roman, 'H', 'D', :before('O')),
+    visit(:roman, 'F', 'B'),
+    visit(:norman, 'T', 'G', :after('O')),
+    visit(:norman, 'E', 'A', :before('R')),
+  ]
+  expect ["BARN", "DOG"].all(word => small_street().shows(timeline_of(moves), word))
+  expect not words.shows(after_reply(moves, "WINK"), "BARN")
+}
+
+test "when any letter would spoil a word, it picks one that reads well" {
+  moves = [visit(:roman, 'F', 'B'), idle(:tudor), visit(:norman, 'E', 'A', :before('R'))]
+  expect not after_reply(moves, each("WINK", "DOG", "SALT"))
+    .any(letter => letter is 'J' | 'Q' | 'V' | 'X' | 'Z')
+}
+
+test "a gentle search works toward its own word, until it's too late to finish it" {
+  var moves: List<Move> = [
+    visit(:roman, 'F', 'B'),
+    idle(:roman),
+    visit(:roman, 'E', 'A', :before('R')),
+  ]
+  while moves.size < 11 {
+    expect words.distance(after_reply(moves, "DOG", :gentle), "DOG") == 1
+    moves.push(idle(timeline_of(moves).open_eras()[0]))
+    moves.push(other_idle(timeline_of(moves).open_eras()[0]))
+  }
+
+  expect not words.shows(after_reply(moves, "DOG", :gentle), "BARN")
 }
