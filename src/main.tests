@@ -110,3 +110,27 @@ test "a keen rival spoils a word that a gentle one spares, and gentle is the def
     expect transcript(make_lord, "--seed 2") == gentle
   })
 }
+
+test "each run has a new street, which the seed in its title brings back" with scenarios {
+  with_game(() => {
+    output = transcript("", "")
+    seed = output.lines()[0].trim_prefix("MIND THE FERN (seed ").trim_suffix(")")
+    expect transcript("", "--seed {seed}") == output
+    expect transcript("", "") != output
+  })
+}
+
+test "the example in README.md is what's printed" with scenarios {
+  with_game(() => {
+    expect transcript("tudor O to A before S\n", "--seed 12 --rival keen").contains("""
+      .====== florist =======.  .====== chandler ======.  .===== locksmith ======.
+      |    MIND THE FERN     |  |    MAST AND SAIL     |  |    LAST DOOR KEY     |
+      |----------------------|  |----------------------|  |-----^----------------|
+      |__ fork  pond  wand __|  |__ raft  salt  wasp __|  |___ den  hen  moss ___|
+      """)
+  })
+}
+
+test "the rules are printed at the start, and again on request" with scenarios {
+  with_game(() => { expect transcript("help\n?\n").count(narration.help) == 3 })
+}

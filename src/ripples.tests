@@ -25,3 +25,10 @@ test "an early change feeds, starves or cancels a later one" {
   expect effects(visit(:roman, 'H', 'C')).is_empty()
   expect effects(visit(:victorian, 'T', 'P')).is_empty()
 }
+
+test "a change that gains one letter and loses another is fed" {
+  // The Romans spell it QUUEN, so it's now the second U that stands before an E.
+  history =
+    timeline_of([visit(:tudor, 'U', 'A', :before('E')), visit(:roman, 'E', 'U', :after('U'))])
+  expect of_last_turn("QUEEN", history).map(ripple => ripple.effect) == [:feeds]
+}
