@@ -74,3 +74,11 @@ test "a gentle search works toward its own word, until it's too late to finish i
 
   expect not words.shows(after_reply(moves, "DOG", :gentle), "BARN")
 }
+
+test "it has a move to make with just one vowel and one consonant left" (moves: List<Move>) {
+  var history = Timeline.new()
+  for move in moves {
+    if rules.allows(history, move) { history.add(move) }
+    expect history.is_full() or not candidates("BAA", history).is_empty()
+  }
+}
