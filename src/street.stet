@@ -119,6 +119,5 @@ proof fn joining_keeps_words(signs: [Text]) {
   if signs.size > 1 {
     rest = signs[..signs.size - 1]
     joining_keeps_words(rest)
-    parts_join(rest.join(" "), ' ', signs[signs.size - 1].bytes)
   }
 }

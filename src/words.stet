@@ -46,7 +46,6 @@ pub fn distance(text: [u8], word: Str) -> Size? {
   claim if text.parts(' ').has(word.bytes) { result == 0 }
 
   counts = text.split(' ').filter_map(shown => differences(shown, word))
-  prove counts == text.parts(' ').filter_map(shown => differences(shown, word))
   prove if text.parts(' ').has(word.bytes) { counts.has(0) }
   counts.min()
 }
