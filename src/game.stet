@@ -78,7 +78,12 @@ pub fn Game.targets(self, traveler: Traveler) -> [Text] {
   }
 }
 
-pub fn Game.is_over(self) -> Bool { @history.is_full() }
+pub fn Game.is_over(self) -> Bool {
+  // Secrets are only kept until then, so it mustn't come early.
+  claim result == (@history.moves.size == 12)
+
+  @history.is_full()
+}
 
 pub fn Game.next_traveler(self) -> Traveler { traveler_on(@history.moves.size) }
 
