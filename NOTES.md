@@ -11,6 +11,10 @@ SPEC.md is a brief. These are the answers chosen where it's silent.
 - **When does a word "appear"?** When it's a whole word on any sign.
 - **What does the computer know of my words at the start?** Only what I know of its words: they're
   three of the 18 rumors in the shop windows, from three different shops.
+- **May the computer's guess take account of its own changes?** Only to see what mine did. It judges
+  each change of mine by the street just before and just after it.
+- **Is the seed a secret?** No. It's printed so that a street can be shared, though a player who
+  finishes the same seed in another run learns the computer's words.
 - **Who wins?** Whoever has more points after six rounds. README.md has the scoring.
 
 ## Rules that must always hold
@@ -23,13 +27,15 @@ SPEC.md is a brief. These are the answers chosen where it's silent.
 6. I'm never stuck: until the game ends there's a move that I can make.
 7. The deal is fair: nobody starts with a word on the street, and each word can be made in two
    changes.
+8. The computer's words and score stay hidden until the end, and aren't shown if I quit.
 
 ## Other rules
 - The travelers never want the same word, though they may fight over the same sign.
 - A word that's on two signs scores once, and a word keeps its points after it's spoiled.
 - A change that alters no sign is allowed. It serves as a pass, a bluff or a trap.
-- The computer's words and score stay hidden until the end, and aren't shown if I quit.
 - The computer's guess doesn't rule out its own words, so saying it aloud gives nothing away.
+- The rival is gentle unless I ask for `--rival keen`, who is readier to give up progress on her own
+  words to spoil mine.
 - A hint costs nothing, and uses only what I know.
 - The end of the input is the same as `quit`, and exits with 0. Input that can't be read exits
   with 1, and a bad option with 2.

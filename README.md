@@ -32,17 +32,30 @@ On that street, `tudor O to A before S` turns the first three shops into:
   full, you have to work through the changes that are in them.
 
 ## What's proved, and what's tested
-These are proved, for calls that return:
-- Every sign is its original text passed through all the changes in era order. A change rewrites
-  every letter that it describes, and nothing else. Drawing the signs is only tested.
-- Playing a move never alters the secret words or the original signs.
-- The computer's move depends on nothing but the street, the changes so far, its own words and
-  `--rival`, so it can't peek at yours. It's always a move that the rules allow.
-- An allowed move adds just that change and passes the turn, and a refused one changes nothing. No
-  era holds more than three changes. The rules about letters are only tested.
-- Until the game is over, there's an allowed move.
+These are proved, for calls that return. Each says where its proof stops.
+- **Signs.** Every sign is its original text passed through all the changes in era order. A change
+  rewrites every letter that it describes, and nothing else. Drawing the signs is only tested.
+- **The deal.** The words are dealt once, and no command alters them or the original signs. Each
+  traveler gets three words from the shop windows, none of them on a sign at the start. It's only
+  tested that all six differ, that a hand comes from three shops, and that each word can be made in
+  two changes.
+- **She can't peek.** What Dr. Quill says that she suspects, and the move that she makes, depend on
+  nothing but the street, the changes so far, her own words and her temper. It's only tested that
+  her guess follows your changes and not hers, and that it's printed as she said it.
+- **Nor can you.** Until the game is over, no reply to a command depends on her words, except
+  through the moves that she makes. That includes `hint`, `try`, `quit`, a refusal and your running
+  score. It leaves out the title, whose seed would deal both hands again in another run.
+- **Turns.** You go first. An allowed move adds just that change and then one of hers, which the
+  rules allow too. A refused move, or any other command, changes nothing. No change is ever lost.
+- **Refusals.** A move is refused just when it turns a letter into itself, mixes a vowel with a
+  consonant, changes or makes one of the last change's two letters, or visits an era that has three
+  changes. The reason is a rule that it really breaks. Putting that into words is only tested.
+- **The end.** The game is over after twelve turns, and until then there's an allowed move. That her
+  search always finds one is only tested.
+- **The score.** Each word's points, each traveler's total and who leads are as the rules above
+  say. Printing them is only tested.
 
-These are only tested: the deal (no word starts on the street, and each can be made in two changes),
-the score, that the computer's guess follows your changes and not its own, how well it plays,
-reading commands, everything that's printed, and that nothing panics. test/duels.py plays 40 whole
-games against the built program, and works out every street and score for itself.
+These are only tested too: how well she plays, that `--rival keen` is more spiteful than `gentle`,
+that a hint helps, reading commands and options, the wording of every reply, the exit codes, and
+that nothing panics. test/duels.py plays 40 whole games against the built program, asking questions
+between the moves, and works out every street, score and refusal for itself.
