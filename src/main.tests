@@ -100,6 +100,17 @@ test "a hint finishes my word, and not hers" with scenarios {
   })
 }
 
+test "my last hint doesn't start a word that I'd have no turn to finish" with scenarios {
+  // Her MAZE is up, and no one change can make my JAM or my RING.
+  five_rounds = "v f l at start\nv l r before d\nt t g after n\nn m r before i\nn l r\n"
+  with_game(() => {
+    (_, some(hint)) = transcript("{five_rounds}hint\n", "--seed 2").cut_text("The fern whispers: ")
+      else panic("there's a hint")
+    ending = transcript("{five_rounds}{hint.lines()[0]}\n", "--seed 2")
+    expect ending.lines().last()?.starts_with("You win!") == true
+  })
+}
+
 test "a keen rival spoils a word that a gentle one spares, and gentle is the default"
     with scenarios {
   make_lord = "victorian f l at start\nvictorian l r before d\n"
