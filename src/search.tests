@@ -1,3 +1,4 @@
+import ./game { Game }
 import ./helpers { idle, other_idle, small_street, timeline_of, visit }
 
 // The signs after the search has answered these moves.
@@ -80,5 +81,42 @@ test "it has a move to make with just one vowel and one consonant left" (moves: 
   for move in moves {
     if rules.allows(history, move) { history.add(move) }
     expect history.is_full() or not candidates("BAA", history).is_empty()
+  }
+}
+
+// Whether one street is no worse than another for any rumor, and better for some, to a traveler who
+// won't move again. A word of their own is then up or it isn't, however near it is.
+fn ends_better(one: [u8], other: [u8], hand: [Text], suspects: [guess.Suspect]) -> Bool {
+  var has_gain = false
+  for guess.Suspect { word, percent } in suspects {
+    (is_up, was_up) = (words.shows(one, word), words.shows(other, word))
+    if hand.has(word) {
+      if was_up and not is_up { return false }
+      if is_up and not was_up { has_gain = true }
+    } else {
+      if words.distances(one, [word]) < words.distances(other, [word]) { return false }
+      if was_up and not is_up and percent >= 50 { has_gain = true }
+    }
+  }
+
+  has_gain
+}
+
+test "neither traveler wastes their last move" {
+  var duel = Game.new(u32(each(1..=12)))
+  temper = each(Temper.all)
+  for _ in 0..10 { duel.play(duel.suggest(temper)) }
+
+  original = duel.street.original()
+  for traveler in timeline.Traveler.all {
+    suspects = guess.suspects(traveler.opponent(), duel.street, duel.history)
+    move = duel.suggest(temper)
+    chosen = duel.history.adding(move).replay(original)
+    for other in candidates(original, duel.history) {
+      instead = duel.history.adding(other).replay(original)
+      expect not ends_better(instead, chosen, duel.targets(traveler), suspects)
+    }
+
+    duel.play(move)
   }
 }
