@@ -44,8 +44,9 @@ fn candidates(original: [u8], history: Timeline) -> List<Move> {
   moves
 }
 
-// What it's worth to be this many letters from a word. On the last turn, a near miss is no use.
-table promise(distance: Size, is_last_turn: Bool) -> Int {
+// What it's worth to be this many letters from a word. A near miss is no use once the word's owner
+// has no turn left to finish it.
+table promise(distance: Size, is_too_late: Bool) -> Int {
   0 | _    => 100
   _ | true => 0
   1 | _    => 35
@@ -74,6 +75,12 @@ pub fn best_move(street: Street, history: Timeline, own_targets: [Text], temper:
     if own_targets.has(suspect.word) { 100 } else { -suspect.percent * temper.spite / 100 }
   })
 
+  // The opponent plays the next turn, and this traveler the one after.
+  is_too_late = rumors.map(rumor => {
+    owners_next_turn = if own_targets.has(rumor) { turn + 2 } else { turn + 1 }
+    owners_next_turn >= total_turns
+  })
+
   var real_words = Set.of(words.lexicon.map(word => copy word.bytes))
   for word in original.words() { real_words.add(copy word.bytes) }
 
@@ -82,7 +89,7 @@ pub fn best_move(street: Street, history: Timeline, own_targets: [Text], temper:
     today = history.adding(move).replay(original)
     var strength = 0
     for at, distance in words.distances(today, rumors) {
-      strength += stakes[at] * promise(distance, turn + 1 == total_turns)
+      strength += stakes[at] * promise(distance, is_too_late[at])
     }
 
     // A late era is the easiest to work in, so a tie takes one away from the opponent.
