@@ -21,6 +21,10 @@ test "a mistake names the part that's wrong" {
   }
 }
 
+test "a letter that's to be changed isn't taken for an era's initial" {
+  expect parse(each("N to R D", "T to D", "try R to L before N", "t>d")) fails :unknown_word
+}
+
 test "no line causes a panic" (line: Text) {
   _ = parse(line) catch _ { return }
 }
