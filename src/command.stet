@@ -24,13 +24,15 @@ pub fn parse(line: Str) -> Command {
   }
 }
 
-fn parse_move(all_words: [Str]) -> Move {
-  words = all_words.filter(word => word != "to")
+fn parse_move(words: [Str]) -> Move {
+  // In "T to D", the T is the letter to change, and not short for tudor.
+  if words is [first, "to", ..] and parse_letter(first) is not none { fail Mistake.unknown_word }
   era = parse_era(words.first() else "") else fail Mistake.unknown_word
-  [_, from_word, to_word, ..] = words else fail Mistake.bad_letters
-  from = parse_letter(from_word) else fail Mistake.bad_letters
-  to = parse_letter(to_word) else fail Mistake.bad_letters
-  context = parse_context(words[3..]) else fail Mistake.bad_context
+
+  from = parse_letter(words.get(1) else "") else fail Mistake.bad_letters
+  rest = if words is [_, _, "to", ..] { words[3..] } else { words[2..] }
+  to = parse_letter(rest.first() else "") else fail Mistake.bad_letters
+  context = parse_context(rest[1..]) else fail Mistake.bad_context
   Move { era, change: Change { from, to, context } }
 }
 
