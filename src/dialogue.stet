@@ -33,6 +33,12 @@ pub fn answer(edit game: Game, order: Command, rival: Temper) -> Text uses nothi
     identical(game, old game)
   }
 
+  // Whether a refused move is played or only tried, the reply gives the rules' own reason.
+  claim if order is :play(move) | :preview(move)
+      and rules.refusal((old game).history, move) is some(reason) {
+    result == narration.refusal(reason)
+  }
+
   match order {
     :play(move) => {
       game.play(move) catch reason { return narration.refusal(reason) }

@@ -92,6 +92,7 @@ pub fn Game.play(edit self, move: Move) {
   claim if succeeds { @history.moves == old @history.moves + [move] }
   claim if succeeds { @next_traveler() != (old self).next_traveler() }
   claim if fails { identical(self, old self) }
+  claim if rules.refusal(old @history, move) is some(reason) { fails reason }
 
   if rules.refusal(@history, move) is some(reason) { fail reason }
   @history.add(move)
