@@ -1,7 +1,7 @@
 // Infers a traveler's secret words from the changes that they've made, by Bayes' rule. Every hand
 // that they could hold starts out equally likely, and gains weight if it explains their changes.
 import ./street { Street, targets_each }
-import ./timeline { Timeline, Traveler, traveler_on }
+import ./timeline { Move, Timeline, Traveler, traveler_on }
 import ./words
 
 pub data Suspect { word: Text, percent: Int }
@@ -24,10 +24,34 @@ fn possible_hands(street: Street) -> List<Hand> {
   hands.filter(hand => hand.size == targets_each)
 }
 
-// How many letters nearer one turn brought each rumor. It's negative for one that was pushed away.
-fn progress_on(turn: Size, street: Street, history: Timeline) -> List<Int> {
-  before = words.distances(history.as_of(turn).replay(street.original()), street.rumors())
-  after = words.distances(history.as_of(turn + 1).replay(street.original()), street.rumors())
+// The timeline just after each of the traveler's changes. That's all that a guess is made from.
+fn clues(traveler: Traveler, history: Timeline) -> List<Timeline> {
+  claim result.map(clue => clue.moves[..]) == after_each_change(traveler, history.moves)
+
+  var found = List<Timeline>()
+  for turn in 0..history.moves.size {
+    invariant found.map(clue => clue.moves[..])
+      == after_each_change(traveler, history.moves[..turn])
+
+    if traveler_on(turn) == traveler { found.push(history.as_of(turn + 1)) }
+  }
+
+  found
+}
+
+// The human makes the first change, the third, and so on.
+spec fn after_each_change(traveler: Traveler, moves: [Move]) -> [[Move]] {
+  if moves.is_empty() { return [] }
+  earlier = after_each_change(traveler, moves[..moves.size - 1])
+  is_humans = moves.size % 2 == 1
+  if is_humans == (traveler == :human) { earlier + [moves] } else { earlier }
+}
+
+// How many letters nearer the last turn brought each rumor. It's negative for one that was pushed
+// away.
+fn last_progress(street: Street, history: Timeline) -> List<Int> {
+  before = words.distances(history.before_last_turn().replay(street.original()), street.rumors())
+  after = words.distances(history.replay(street.original()), street.rumors())
   List.filled_by(before.size, rumor => before[rumor] - after[rumor])
 }
 
@@ -43,16 +67,16 @@ table likelihood(progress: Int) -> Int {
 // The chance that the traveler wants each of the street's rumors, in the street's order.
 pub fn suspects(traveler: Traveler, street: Street, history: Timeline) -> List<Suspect>
     uses nothing {
-  var clues = List<List<Int>>()
-  for turn in 0..history.moves.size {
-    if traveler_on(turn) == traveler { clues.push(progress_on(turn, street, history)) }
-  }
+  weigh(street, clues(traveler, history))
+}
 
+fn weigh(street: Street, seen: [Timeline]) -> List<Suspect> {
+  steps = seen.map(clue => last_progress(street, clue))
   rumors = street.rumors()
   var weights = List.filled(rumors.size, 0), total = 0
   for hand in possible_hands(street) {
     var weight = 1
-    for progress in clues { weight *= likelihood(hand.sum(rumor => progress[rumor])) }
+    for progress in steps { weight *= likelihood(hand.sum(rumor => progress[rumor])) }
     for rumor in hand { weights[rumor] += weight }
     total += weight
   }
@@ -61,4 +85,15 @@ pub fn suspects(traveler: Traveler, street: Street, history: Timeline) -> List<S
     word: rumors[at],
     percent: 100 * weights[at] / total,
   })
+}
+
+// The opponent's change is no clue: whatever it is, the guess about a traveler stays as it was.
+pub proof fn only_their_changes_count(traveler: Traveler, street: Street, history: Timeline) {
+  require history.moves.size > 0 and traveler_on(history.moves.size - 1) != traveler
+  claim if suspects(traveler, street, history.before_last_turn()) returns earlier
+      and suspects(traveler, street, history) returns now {
+    now == earlier
+  }
+
+  prove clues(traveler, history.before_last_turn()) == clues(traveler, history)
 }

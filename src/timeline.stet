@@ -64,7 +64,12 @@ pub fn Timeline.as_of(self, turns: Size) -> Timeline {
 }
 
 // An empty timeline is returned as it is.
-pub fn Timeline.before_last_turn(self) -> Timeline { @as_of(max(@moves.size - 1, 0)) }
+pub fn Timeline.before_last_turn(self) -> Timeline {
+  // The claim about the computer's guess relies on this.
+  claim if @moves.last() is some(last) { result.moves + [last] == @moves }
+
+  @as_of(max(@moves.size - 1, 0))
+}
 
 pub fn Timeline.add(edit self, move: Move) {
   proved require @has_room(move.era)
