@@ -73,6 +73,7 @@ pub spec fn Street.gives_no_head_start(self) -> Bool {
 }
 
 pub fn Street.generate(edit rng: random.Rng) -> Street {
+  claim result.shops.size == 6 and every shop in result.shops { shop.rumors.size == 3 }
   claim result.gives_no_head_start()
 
   // Now and then a shop's neighbors leave it too few rumors, and other shops are tried.
