@@ -21,6 +21,25 @@ test "each traveler is dealt three rumors of their own, from three shops" (seed:
   }
 }
 
+test "neither a word's place in the windows nor my own hand tells me who wants it" {
+  games = List.filled_by(600, seed => Game.new(u32(seed)))
+
+  // By chance, each of the 18 places is in a traveler's hand in 100 of these games.
+  for traveler in Traveler.all {
+    for place in 0..18 {
+      dealt = games.count(game => game.targets(traveler).has(game.street.rumors()[place]))
+      expect 65 <= dealt <= 135
+    }
+  }
+
+  // And half of my 1,800 shops hold a word of hers too.
+  contested = games.sum(game => game.street.shops.count(shop => {
+    Traveler.all.all(traveler => shop.rumors.any(word => game.targets(traveler).has(word)))
+  }))
+
+  expect 840 <= contested <= 960
+}
+
 test "a visit to a full era is refused, and keeps the turn" {
   var game = game_after([idle(:tudor), other_idle(:tudor), idle(:tudor)])
   expect game.play(other_idle(:tudor)) fails :era_is_full(:tudor)
