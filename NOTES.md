@@ -14,7 +14,11 @@ SPEC.md is a brief. These are the answers chosen where it's silent.
 - **May the computer's guess take account of its own changes?** Only to see what mine did. It judges
   each change of mine by the street just before and just after it.
 - **Is the seed a secret?** No. It's printed so that a street can be shared, though a player who
-  finishes the same seed in another run learns the computer's words.
+  finishes the same seed in another run learns the computer's words. Printing it only at the end
+  would stop that, short of searching the million fresh seeds for the street.
+- **Must all three of a hand's words be able to be up at once?** No. About one hand in 500 has two
+  that can only be made from the same word, like ARK and INK from AND on seed 544, and every AND
+  changes alike. The alternative is to deal again, which would change those seeds.
 - **Who wins?** Whoever has more points after six rounds. README.md has the scoring.
 
 ## Rules that must always hold
@@ -36,6 +40,9 @@ SPEC.md is a brief. These are the answers chosen where it's silent.
 - The computer's guess doesn't rule out its own words, so saying it aloud gives nothing away.
 - The rival is gentle unless I ask for `--rival keen`, who is readier to give up progress on her own
   words to spoil mine.
-- A hint costs nothing, and uses only what I know.
+- A hint costs nothing, and uses only what I know. In the last round, it gives no credit for getting
+  near a word of mine.
+- In a move, `to`, `>` or `->` may stand only between the two letters. So `T to D` lacks an era, and
+  its T isn't short for tudor.
 - The end of the input is the same as `quit`, and exits with 0. Input that can't be read exits
-  with 1, and a bad option with 2.
+  with 1, a bad option with 2, output that can't be written with 101, and a closed pipe with 141.

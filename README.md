@@ -37,11 +37,13 @@ These are proved, for calls that return. Each says where its proof stops.
   rewrites every letter that it describes, and nothing else. Drawing the signs is only tested.
 - **The deal.** The words are dealt once, and no command alters them or the original signs. Each
   traveler gets three words from the shop windows, none of them on a sign at the start. It's only
-  tested that all six differ, that a hand comes from three shops, and that each word can be made in
-  two changes.
+  tested that all six differ, that a hand comes from three shops, that each word can be made in
+  two changes, and that the windows and your own hand don't give hers away.
 - **She can't peek.** What Dr. Quill says that she suspects, and the move that she makes, depend on
-  nothing but the street, the changes so far, her own words and her temper. It's only tested that
-  her guess follows your changes and not hers, and that it's printed as she said it.
+  nothing but the street, the changes so far, her own words and her temper. A change of hers leaves
+  her guess at your words as it was, though it can alter what your later changes do to the signs,
+  and so what they tell her. It's only tested that she reads your changes sensibly, and that this
+  guess is the one that she speaks and plays by.
 - **Nor can you.** Until the game is over, no reply to a command depends on her words, except
   through the moves that she makes. That includes `hint`, `try`, `quit`, a refusal and your running
   score. It leaves out the title, whose seed would deal both hands again in another run.
@@ -49,7 +51,8 @@ These are proved, for calls that return. Each says where its proof stops.
   rules allow too. A refused move, or any other command, changes nothing. No change is ever lost.
 - **Refusals.** A move is refused just when it turns a letter into itself, mixes a vowel with a
   consonant, changes or makes one of the last change's two letters, or visits an era that has three
-  changes. The reason is a rule that it really breaks. Putting that into words is only tested.
+  changes. Whether you play it or `try` it, the reason is a rule that it really breaks. Putting that
+  into words is only tested.
 - **The end.** The game is over after twelve turns, and until then there's an allowed move. That her
   search always finds one is only tested.
 - **The score.** Each word's points, each traveler's total and who leads are as the rules above
