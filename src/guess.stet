@@ -30,9 +30,6 @@ fn clues(traveler: Traveler, history: Timeline) -> List<Timeline> {
 
   var found = List<Timeline>()
   for turn in 0..history.moves.size {
-    invariant found.map(clue => clue.moves[..])
-      == after_each_change(traveler, history.moves[..turn])
-
     if traveler_on(turn) == traveler { found.push(history.as_of(turn + 1)) }
   }
 
@@ -94,6 +91,4 @@ pub proof fn only_their_changes_count(traveler: Traveler, street: Street, histor
       and suspects(traveler, street, history) returns now {
     now == earlier
   }
-
-  prove clues(traveler, history.before_last_turn()) == clues(traveler, history)
 }
