@@ -145,3 +145,41 @@ test "the example in README.md is what's printed" with scenarios {
 test "the rules are printed at the start, and again on request" with scenarios {
   with_game(() => { expect transcript("help\n?\n").count(narration.help) == 3 })
 }
+
+test "Dr. Quill passes over a move that would spell a slur" with scenarios {
+  rival = each(Temper.all)
+  with_game(() => {
+    // Her strongest move is to turn every last D into a K, and the bookshop's sign has GOOD.
+    output = transcript("victorian M to P\nquit\n", "--seed 360 --rival {rival.name}")
+    expect output.contains("Suddenly every D after L becomes K.\n")
+    expect output.contains(
+      "|    PIND THE FERN     |  |    BEST LEAN HAP     |  |    GOOD OLK PAPS "
+    )
+  })
+}
+
+test "Dr. Quill spoils my word without making it obscene" with scenarios {
+  with_game(() => {
+    // Her strongest move is to turn the F of my FORN into a P.
+    output = transcript("victorian E to O before R\nquit\n", "--seed 61")
+    expect output.contains("Suddenly every F before O becomes R.\n")
+    expect output.contains("You want CORN (from RORN), FORK (from RORN), LIME (from FINE).\n")
+  })
+}
+
+test "a hint passes over a move that would spell an obscenity" with scenarios {
+  with_game(() => {
+    // The strongest move is to turn every last T into an M, and the barber's sign has CUT.
+    expect transcript("hint\nquit\n", "--seed 363").contains("whispers: victorian D to F at end\n")
+  })
+}
+
+test "I may spell what I like, and Dr. Quill may leave it standing" with scenarios {
+  move = "victorian F to T before I\n"
+  with_game(() => {
+    output = transcript("try {move}{move}quit\n", "--seed 3")
+    expect output.count("|     GET TIT HERE     |") == 2
+    expect output.contains("Suddenly every E becomes A.\n")
+    expect output.contains("|     GAT TIT HARA     |")
+  })
+}
