@@ -1,10 +1,11 @@
 // What the game does and says in reply to each command.
 import ./command { Command }
 import ./game { Game, look_alike }
+import ./manners
 import ./narration
 import ./rules
 import ./search { Temper }
-import ./timeline { Traveler }
+import ./timeline { Move, Traveler }
 
 fn briefing(game: Game) -> Text {
   narration.briefing(game.street, game.history, game.targets(:human), game.score(:human))
@@ -39,6 +40,18 @@ pub fn answer(edit game: Game, order: Command, rival: Temper) -> Text uses nothi
     result == narration.refusal(reason)
   }
 
+  // Neither the computer's move nor a hint turns a word on the street into an unprintable one.
+  claim if order is :play(move) and rules.allows((old game).history, move) {
+    game.history.moves.last() is some(hers)
+      and manners.is_civil(game.street, (old game).history.moves + [move], hers)
+  }
+
+  claim if order is :hint {
+    any move: Move {
+      result == narration.hint(move) and manners.is_civil(game.street, game.history.moves, move)
+    }
+  }
+
   match order {
     :play(move) => {
       game.play(move) catch reason { return narration.refusal(reason) }
@@ -54,7 +67,7 @@ pub fn answer(edit game: Game, order: Command, rival: Temper) -> Text uses nothi
     }
     :history => narration.chronicle(game.street, game.history)
     :street => "{narration.picture(game.street, game.history)}\n{briefing(game)}"
-    :hint => "The fern whispers: {command.line_for(game.suggest(:gentle))}"
+    :hint => narration.hint(game.suggest(:gentle))
     :help => narration.help
     :quit => "You slip home, and leave history unfinished."
   }

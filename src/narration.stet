@@ -1,5 +1,6 @@
 // What the game says to the player. A function that needs no secret takes the street and the
 // history, and not the game, so that it has none to give away.
+import ./command
 import ./drawing
 import ./game { Game, last_turn_points }
 import ./guess
@@ -72,6 +73,8 @@ pub fn refusal(reason: Refusal) -> Text {
     :era_is_full(era) => "The {era.title} era is full. Visit another."
   }
 }
+
+pub fn hint(move: Move) -> Text { "The fern whispers: {command.line_for(move)}" }
 
 // The move that was just played, its ripples, and the street that it left.
 pub fn last_turn(street: Street, history: Timeline) -> Text {

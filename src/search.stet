@@ -1,6 +1,7 @@
 // Finds a good move for one traveler, by trying every change that would alter a letter in every era
 // with room. It's given that traveler's own words, and has to guess the opponent's.
 import ./guess
+import ./manners
 import ./rules
 import ./spelling { Change, Context, Letter, neighbors }
 import ./street { Street }
@@ -67,6 +68,7 @@ pub fn best_move(street: Street, history: Timeline, own_targets: [Text], temper:
     uses nothing {
   require not history.is_full()
   claim rules.allows(history, result)
+  claim manners.is_civil(street, history.moves, result)
 
   turn = history.moves.size
   original = street.original()

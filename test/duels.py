@@ -3,6 +3,7 @@
 
 The referee works out every street, score and refusal for itself, with regular expressions.
 """
+import codecs
 import os
 import random
 import re
@@ -14,6 +15,13 @@ CHANGE = re.compile(
     r"(You|Dr\. Quill) visited the \w+ era, in (\d+)\..*\n"
     r"Suddenly every (\w) (.*?) ?becomes (\w)\."
 )
+UNPRINTABLE = codecs.decode(
+    """
+    NFF PHZ SNT SHX WNC AVT GVG JBT JBC LVQ NANY NAHF NEFR PBPX PBBA PHAG QNTB QVPX QLXR SNTF
+    SHPX TBBX UBZB WNCF WVMM XVXR ANMV CNXV CVFF CBEA ENCR FUVG FYHG FCVP GVGF GJNG JNAX JBTF JBCF
+    """,
+    "rot13",
+).split()
 
 
 def random_move(rng):
@@ -74,6 +82,12 @@ def objections(change, changes):
     return found
 
 
+def is_civil(change, originals, changes):
+    street = " ".join(originals)
+    before, after = replay(street, changes).split(), replay(street, changes + [change]).split()
+    return not any(new != old and new in UNPRINTABLE for old, new in zip(before, after))
+
+
 def check_briefing(reply, originals, changes):
     street = " ".join(originals)
     streets = [replay(street, changes[:turns]).split() for turns in range(len(changes) + 1)]
@@ -117,7 +131,8 @@ def check_reply(line, reply, originals, changes):
         check_history(reply, originals, changes)
         return []
     if line == "hint\n":
-        assert not objections(as_change(reply.removeprefix("The fern whispers: ")), changes)
+        hint = as_change(reply.removeprefix("The fern whispers: "))
+        assert not objections(hint, changes) and is_civil(hint, originals, changes)
         return []
 
     mine = as_change(line.removeprefix("try "))
@@ -131,6 +146,7 @@ def check_reply(line, reply, originals, changes):
 
     played, hers = CHANGE.findall(reply)
     assert played == mine and not objections(hers, changes + [mine])
+    assert is_civil(hers, originals, changes + [mine])
     if len(changes) + 2 < 12:
         check_briefing(reply, originals, changes + [mine, hers])
     return [mine, hers]
@@ -175,6 +191,23 @@ def referee(output):
     return mine, hers
 
 
+def follow_hints(command):
+    """Takes every hint, and returns the lines that were typed and all that was printed."""
+    lines = []
+    for _ in range(6):
+        output = subprocess.check_output(command, input="".join(lines) + "hint\n", text=True)
+        lines += ["hint\n", re.findall(r"whispers: (.*\n)", output)[-1]]
+    return lines, subprocess.check_output(command, input="".join(lines), text=True)
+
+
+def judge(lines, output):
+    try:
+        return referee(check_dialogue(lines, output))
+    except AssertionError:
+        print(output)
+        raise
+
+
 results = []
 for seed in range(40):
     rng = random.Random(seed)
@@ -182,11 +215,8 @@ for seed in range(40):
     lines = [line for move in moves for line in (random_question(rng), move)]
     command = [os.environ["PROGRAM"], "--seed", str(seed), "--rival", ["gentle", "keen"][seed % 2]]
     output = subprocess.check_output(command, input="".join(lines), text=True)
-    try:
-        results.append(referee(check_dialogue(lines, output)))
-    except AssertionError:
-        print(output)
-        raise
+    results.append(judge(lines, output))
+    judge(*follow_hints(command))
 
 # The computer's search should nearly always beat random play.
 assert sum(hers > mine for mine, hers in results) >= 36, results

@@ -1,0 +1,24 @@
+// The words that the game itself never puts on a sign. The player may spell what they like.
+import ./street { Street }
+import ./timeline { Move, through_history }
+
+// They're slurs and obscenities, so they're written in ROT13.
+const hidden_list = """
+  NFF PHZ SNT SHX WNC AVT GVG JBT JBC LVQ NANY NAHF NEFR PBPX PBBA PHAG QNTB QVPX QLXR SNTF
+  SHPX TBBX UBZB WNCF WVMM XVXR ANMV CNXV CVFF CBEA ENCR FUVG FYHG FCVP GVGF GJNG JNAX JBTF JBCF
+  """
+
+fn rot13(word: [u8]) -> List<u8> { word.map(letter => 'A' + (letter - 'A' + 13) % 26) }
+
+pub const unprintable: List<List<u8>> = hidden_list.words().map(word => rot13(word))
+
+// Whether each unprintable word that's on a sign after this move already stood in that very place.
+pub spec fn is_civil(street: Street, moves: [Move], move: Move) -> Bool {
+  every shop in street.shops {
+    before = through_history(shop.original.bytes, moves).parts(' ')
+    after = through_history(shop.original.bytes, moves + [move]).parts(' ')
+    every at, word in after {
+      if unprintable.has(word) { before.get(at) == word }
+    }
+  }
+}
