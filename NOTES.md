@@ -32,6 +32,7 @@ SPEC.md is a brief. These are the answers chosen where it's silent.
 7. The deal is fair: nobody starts with a word on the street, and each word can be made in two
    changes.
 8. The computer's words and score stay hidden until the end, and aren't shown if I quit.
+9. Neither the computer nor a hint ever turns a word on the street into an unprintable one.
 
 ## Other rules
 - The travelers never want the same word, though they may fight over the same sign.
@@ -42,6 +43,10 @@ SPEC.md is a brief. These are the answers chosen where it's silent.
   words to spoil mine.
 - A hint costs nothing, and uses only what I know. In the last round, it gives no credit for getting
   near a word of mine.
+- An unprintable word that I made may stay where it is, but the computer and the hint may not make
+  a second copy of it, or turn it into another listed word.
+- If every change that alters a letter would spell an unprintable word, the computer passes, and so
+  does the hint.
 - In a move, `to`, `>` or `->` may stand only between the two letters. So `T to D` lacks an era, and
   its T isn't short for tudor.
 - The end of the input is the same as `quit`, and exits with 0. Input that can't be read exits

@@ -30,6 +30,10 @@ On that street, `tudor O to A before S` turns the first three shops into:
 - After a change such as O to A, the next one may neither change nor make an O or an A.
 - An era holds three changes, which replay in the order that they were left. Once the late eras are
   full, you have to work through the changes that are in them.
+- Neither Dr. Quill nor a hint turns a word on today's signs into one of 39 slurs and obscenities.
+  It's a fixed list, in src/manners.stet, so other rude words can still appear. It binds only her
+  and the hint: your own moves may spell anything, and she may leave that standing. Only whole words
+  on the modern street count, and not the older spellings in `history`.
 
 ## What's proved, and what's tested
 These are proved, for calls that return. Each says where its proof stops.
@@ -53,6 +57,9 @@ These are proved, for calls that return. Each says where its proof stops.
   consonant, changes or makes one of the last change's two letters, or visits an era that has three
   changes. Whether you play it or `try` it, the reason is a rule that it really breaks. Putting that
   into words is only tested.
+- **Civility.** Neither her move nor the move that a hint names turns a word on today's signs into a
+  listed one, directly or through later changes. The proof takes the list as given. It's only
+  tested that they choose the best of the moves that are left.
 - **The end.** The game is over after twelve turns, and until then there's an allowed move. That her
   search always finds one is only tested.
 - **The score.** Each word's points, each traveler's total and who leads are as the rules above

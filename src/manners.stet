@@ -1,6 +1,6 @@
 // The words that the game itself never puts on a sign. The player may spell what they like.
 import ./street { Street }
-import ./timeline { Move, through_history }
+import ./timeline { Move, Timeline, through_history }
 
 // They're slurs and obscenities, so they're written in ROT13.
 const hidden_list = """
@@ -21,4 +21,25 @@ pub spec fn is_civil(street: Street, moves: [Move], move: Move) -> Bool {
       if unprintable.has(word) { before.get(at) == word }
     }
   }
+}
+
+pub fn permits(street: Street, history: Timeline, move: Move) -> Bool {
+  require history.has_room(move.era)
+  claim result == is_civil(street, history.moves, move)
+
+  next = history.adding(move)
+  street.shops.all(shop => not gains_unprintable(shop.sign(history), shop.sign(next)))
+}
+
+fn gains_unprintable(before: [u8], after: [u8]) -> Bool {
+  claim result == any at, word in after.parts(' ') {
+    unprintable.has(word) and before.parts(' ').get(at) != word
+  }
+
+  old_words = before.split(' ').list()
+  for at, word in after.split(' ').list() {
+    if unprintable.has(word) and old_words.get(at) != word { return true }
+  }
+
+  false
 }

@@ -64,6 +64,22 @@ fn charm(change: Change, today: [u8], real_words: Set<List<u8>>) -> Int {
   points
 }
 
+// A move that alters no sign, for when every move that does would spell something unprintable.
+fn pass(street: Street, history: Timeline) -> Move {
+  for era in history.open_eras() {
+    for from in u8('A')..=u8('Z') {
+      for to in u8('A')..=u8('Z') {
+        move = Move { era, change: Change { from, to, context: :at_start } }
+        if not rules.allows(history, move) { continue }
+        next = history.adding(move)
+        if street.shops.all(shop => shop.sign(next) == shop.sign(history)) { return move }
+      }
+    }
+  }
+
+  panic("of the 24 letters that aren't watched, a street's 18 words can't start with them all")
+}
+
 pub fn best_move(street: Street, history: Timeline, own_targets: [Text], temper: Temper) -> Move
     uses nothing {
   require not history.is_full()
@@ -86,8 +102,7 @@ pub fn best_move(street: Street, history: Timeline, own_targets: [Text], temper:
   var real_words = Set.of(words.lexicon.map(word => copy word.bytes))
   for word in original.words() { real_words.add(copy word.bytes) }
 
-  moves = candidates(original, history)
-  best = moves.max_by(move => {
+  best_first = candidates(original, history).sorted_by(move => {
     today = history.adding(move).replay(original)
     var strength = 0
     for at, distance in words.distances(today, rumors) {
@@ -95,8 +110,8 @@ pub fn best_move(street: Street, history: Timeline, own_targets: [Text], temper:
     }
 
     // A late era is the easiest to work in, so a tie takes one away from the opponent.
-    (strength, charm(move.change, today, real_words), move.era.year)
+    (-strength, -charm(move.change, today, real_words), -move.era.year)
   })
 
-  best else panic("an era has room, and a sign has a letter to change")
+  best_first.first_where(move => manners.permits(street, history, move)) else pass(street, history)
 }

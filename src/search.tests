@@ -1,5 +1,6 @@
 import ./game { Game }
 import ./helpers { idle, other_idle, small_street, timeline_of, visit }
+import ./street { Shop }
 
 // The signs after the search has answered these moves.
 fn after_reply(moves: [Move], wanted: Str, temper: Temper = :keen) -> List<u8> {
@@ -81,6 +82,41 @@ test "it has a move to make with just one vowel and one consonant left" (moves: 
   for move in moves {
     if rules.allows(history, move) { history.add(move) }
     expect history.is_full() or not candidates("BAA", history).is_empty()
+  }
+}
+
+test "it passes when every change to a letter would be unprintable" {
+  // The T is watched, and the later eras turn every vowel but O into an I.
+  street = Street {
+    shops: [("TOT", "TAT"), ("TOT", "TET"), ("TOT", "TUT")].map(((original, rumor)) => {
+      Shop { trade: "nursery", original, rumors: [rumor] }
+    }),
+  }
+
+  history = timeline_of([
+    visit(:victorian, 'A', 'I'),
+    idle(:tudor),
+    visit(:victorian, 'E', 'I'),
+    idle(:tudor),
+    visit(:victorian, 'U', 'I'),
+    visit(:tudor, 'T', 'B', :before('Q')),
+  ])
+  options = candidates(street.original(), history)
+  expect not options.is_empty() and not options.any(move => manners.permits(street, history, move))
+
+  move = best_move(street, history, ["TAT"], each(Temper.all))
+  expect rules.allows(history, move)
+  expect history.adding(move).replay(street.original()) == "TOT TOT TOT".bytes
+}
+
+test "on any street, there's a pass until the game is over" (seed: u32, moves: List<Move>) {
+  street = Game.new(seed).street
+  var history = Timeline.new()
+  for move in moves {
+    if not rules.allows(history, move) { continue }
+    passed = history.adding(pass(street, history))
+    expect passed.replay(street.original()) == history.replay(street.original())
+    history.add(move)
   }
 }
 

@@ -193,11 +193,16 @@ def referee(output):
 
 def follow_hints(command):
     """Takes every hint, and returns the lines that were typed and all that was printed."""
-    lines = []
-    for _ in range(6):
-        output = subprocess.check_output(command, input="".join(lines) + "hint\n", text=True)
-        lines += ["hint\n", re.findall(r"whispers: (.*\n)", output)[-1]]
-    return lines, subprocess.check_output(command, input="".join(lines), text=True)
+    lines, printed = [], []
+    with subprocess.Popen(command, stdin=subprocess.PIPE, stdout=subprocess.PIPE, text=True) as game:
+        for line in game.stdout:
+            if line == "Your move?\n":
+                _, is_hint, move = printed[-1].partition("The fern whispers: ")
+                lines.append(move if is_hint else "hint\n")
+                print(lines[-1], end="", file=game.stdin, flush=True)
+            printed.append(line)
+    assert game.returncode == 0
+    return lines, "".join(printed)
 
 
 def judge(lines, output):

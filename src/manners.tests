@@ -1,0 +1,51 @@
+import ./helpers { timeline_of, visit }
+import ./street { Shop }
+import ./timeline { Era }
+
+fn permits_on(signs: [Text], moves: [Move], move: Move) -> Bool {
+  street = Street { shops: signs.map(original => Shop { trade: "shop", original, rumors: [] }) }
+  permits(street, timeline_of(moves), move)
+}
+
+test "the list is 39 different words of capitals" {
+  expect Set.of(unprintable).size == 39
+  expect unprintable.all(word => word.all(letter => letter is 'A'..='Z'))
+  expect rot13("AMNZ") == "NZAM".bytes
+}
+
+test "no listed word may be made, on any sign or in any era" {
+  word = each(unprintable)
+  (from, to) = (u8('Q'), word[0])
+  near_miss = "THE {Char(from)}{word[1..].utf8_lossy()} SHOP"
+  expect not permits_on(["MIND THE FERN", near_miss], [], visit(each(Era.all), from, to))
+}
+
+test "only a whole word counts" {
+  expect permits_on(["GET FITS"], [], visit(:tudor, 'G', 'T'))
+  expect permits_on(["FITTER"], [], visit(:tudor, 'F', 'T'))
+}
+
+test "a word may not be made by feeding a later change, or by canceling one" {
+  expect not permits_on(["FIT"], [visit(:victorian, 'B', 'T')], visit(:roman, 'F', 'B'))
+  expect not permits_on(
+    ["TAT"],
+    [visit(:victorian, 'T', 'P', :after('A'))],
+    visit(:roman, 'A', 'I'),
+  )
+}
+
+test "a spelling that's gone by today doesn't count" {
+  expect permits_on(["FIT"], [visit(:victorian, 'I', 'A')], visit(:roman, 'F', 'T'))
+}
+
+test "the player's word may stand, but not be copied, moved or turned into another" {
+  mine = [visit(:roman, 'F', 'T')]
+  expect permits_on(["FIT BIT HERE"], mine, visit(:tudor, 'E', 'A'))
+  expect not permits_on(["FIT BIT HERE"], mine, visit(:tudor, 'B', 'T'))
+  expect not permits_on(["FIT", "BIT"], mine, visit(:tudor, 'B', 'T'))
+  expect not permits_on(["WOT"], [visit(:roman, 'T', 'G')], visit(:tudor, 'G', 'P'))
+
+  // The one word goes just as the other comes.
+  swap = [visit(:tudor, 'F', 'T', :at_start), visit(:tudor, 'B', 'T', :at_end)]
+  expect not permits_on(["FIT TIF"], swap, visit(:roman, 'F', 'B'))
+}
