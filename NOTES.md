@@ -32,7 +32,8 @@ SPEC.md is a brief. These are the answers chosen where it's silent.
 7. The deal is fair: nobody starts with a word on the street, and each word can be made in two
    changes.
 8. The computer's words and score stay hidden until the end, and aren't shown if I quit.
-9. Neither the computer nor a hint ever turns a word on the street into an unprintable one.
+9. Neither the computer nor a hint ever turns a word on the street into an unprintable one, and
+   no original sign or rumor is one.
 
 ## Other rules
 - The travelers never want the same word, though they may fight over the same sign.

@@ -58,8 +58,9 @@ These are proved, for calls that return. Each says where its proof stops.
   changes. Whether you play it or `try` it, the reason is a rule that it really breaks. Putting that
   into words is only tested.
 - **Civility.** Neither her move nor the move that a hint names turns a word on today's signs into a
-  listed one, directly or through later changes. The proof takes the list as given. It's only
-  tested that they choose the best of the moves that are left.
+  listed one, directly or through later changes. None of the game's stock of signs and rumors has a
+  listed word. The proofs take the list as given. It's only tested that a street draws on nothing
+  but that stock, and that she and the hint choose the best of the moves that are left.
 - **The end.** The game is over after twelve turns, and until then there's an allowed move. That her
   search always finds one is only tested.
 - **The score.** Each word's points, each traveler's total and who leads are as the rules above

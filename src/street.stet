@@ -1,5 +1,6 @@
 // The modern street, which both travelers can see.
 import random
+import ./manners { unprintable }
 import ./timeline { Move, Timeline, through_history }
 import ./words
 
@@ -33,6 +34,10 @@ const trades: List<(Text, Text)> = [
   ("pub", "THE MAD HARE"),
   ("tailor", "FINE SILK TIES"),
 ]
+
+// Every street's signs and rumors come from these two lists, so none starts out unprintable.
+claim trades.all(((_, sign)) => sign.bytes.split(' ').all(word => not unprintable.has(word)))
+claim words.lexicon.all(word => not unprintable.has(word.bytes))
 
 // A shop's rumors are words that its sign could come to show. Every secret word is some shop's
 // rumor, which gives each traveler a short list of suspects.

@@ -17,6 +17,13 @@ test "a street has the fern, five other shops and 18 different rumors" (seed: u3
   }
 }
 
+test "no original sign or rumor is unprintable" (seed: u32) {
+  var rng = random.new(seed)
+  street = Street.generate(edit rng)
+  expect not street.original().words().any(word => unprintable.has(word.bytes))
+  expect not street.rumors().any(word => unprintable.has(word.bytes))
+}
+
 test "shops that would have to share a rumor make no street" {
   var rng = random.new(1)
   expect with_rumors(List.filled(words.lexicon.size, trades[0]), edit rng) is none
