@@ -89,3 +89,19 @@ test "the computer plays the same whatever words the human holds" {
     game.play(move)
   }
 }
+
+test "nobody is dealt both ARK and INK, which can only come from AND" {
+  game = Game.new(each(544, 787, 202, 221, 1086))
+  for traveler in Traveler.all {
+    expect not ["ARK", "INK"].all(word => game.targets(traveler).has(word))
+  }
+}
+
+test "a hand stands if a word has another source, or only the opponent needs the same one" {
+  // CORN can only come from FERN, but FORK can come from FOLD.
+  expect Game.new(61).targets(:human) == ["CORN", "FORK", "LIME"]
+  expect Game.new(61).targets(:computer) == ["POND", "PORK", "ROOK"]
+
+  expect Game.new(984).targets(:human) == ["ARK", "BEE", "BOG"]
+  expect Game.new(984).targets(:computer) == ["DEN", "INK", "YARN"]
+}
