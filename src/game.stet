@@ -16,6 +16,10 @@ pub type Game {
   // Each traveler wants three of the street's rumors, and starts with none of them on a sign.
   claim is_fair_hand(@human_targets, @street) and is_fair_hand(@computer_targets, @street)
 
+  // No hand needs the same word of the signs twice.
+  claim @street.has_separate_sources(@human_targets)
+    and @street.has_separate_sources(@computer_targets)
+
   claim every method {
     @human_targets == old @human_targets
       and @computer_targets == old @computer_targets

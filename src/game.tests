@@ -1,4 +1,5 @@
 import ./helpers { idle, other_idle, small_street, timeline_of, visit }
+import ./words
 
 fn game_after(moves: [Move]) -> Game {
   Game {
@@ -94,6 +95,26 @@ test "nobody is dealt both ARK and INK, which can only come from AND" {
   game = Game.new(each(544, 787, 202, 221, 1086))
   for traveler in Traveler.all {
     expect not ["ARK", "INK"].all(word => game.targets(traveler).has(word))
+  }
+}
+
+// How many differently spelled words of the signs are two letters from any of these words.
+fn count_sources(street: Street, wanted: [Text]) -> Int {
+  Set.of(street.shops.flat_map(shop => shop.original.words().map(shown => Text(shown))))
+    .count(shown => wanted.any(word => words.distance(shown, word) == 2))
+}
+
+test "no part of a hand has more words than it has sources" {
+  for seed in 0..1200 {
+    game = Game.new(u32(seed))
+    for traveler in Traveler.all {
+      hand = game.targets(traveler)
+      expect count_sources(game.street, hand) >= 3
+      for word in hand {
+        expect count_sources(game.street, [word]) >= 1
+        expect count_sources(game.street, hand.filter(other => other != word)) >= 2
+      }
+    }
   }
 }
 

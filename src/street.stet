@@ -70,6 +70,21 @@ pub fn Street.rumors(self) -> List<Text> { @shops.flat_map(shop => shop.rumors) 
 // All the original signs as one text, which replays as they do since no change crosses a space.
 pub fn Street.original(self) -> Text { @shops.map(shop => shop.original).join(" ") }
 
+// The words that a rumor can be made from, on any of the original signs.
+fn Street.sources(self, rumor: Str) -> List<Text> {
+  @original()
+    .words()
+    .map(word => Text(word))
+    .filter(word => words.distance(word, rumor) == rumor_distance)
+}
+
+// Whether a hand's three words can come from three differently spelled words of the original signs.
+// Two that are spelled alike always change alike, so they count as one.
+pub fn Street.has_separate_sources(self, hand: [Text]) -> Bool {
+  [first, second, third] = hand.map(rumor => @sources(rumor)) else return false
+  first.any(a => second.any(b => third.any(c => a != b and a != c and b != c)))
+}
+
 // Whether no rumor is on any of the original signs.
 pub spec fn Street.gives_no_head_start(self) -> Bool {
   every shop in @shops {

@@ -39,6 +39,33 @@ test "a word counts on any shop's sign" {
   expect street.shows(history, "BARN") and not street.shows(Timeline.new(), "BARN")
 }
 
+fn street_of(signs: [Text]) -> Street {
+  Street { shops: signs.map(original => Shop { trade: "shop", original, rumors: [] }) }
+}
+
+test "two signs' words are one source if they're spelled alike" {
+  hand: List<Text> = ["ARK", "FORK", "INK"]
+  expect not street_of(["MIND THE FERN", "CUT AND COMB", "HEEL AND SOLE"])
+    .has_separate_sources(hand)
+  expect street_of(["MIND THE FERN", "CUT AND COMB", "BOOK END"]).has_separate_sources(hand)
+}
+
+test "a word gives up its first source to one that has no other" {
+  street = street_of(["FERN FOLD", "HOT"])
+  expect street.has_separate_sources(["FORK", "CORN", "DOG"])
+  expect street.has_separate_sources(["DOG", "FORK", "CORN"])
+  expect not street.has_separate_sources(["BARN", "DOG", "CORN"])
+}
+
+test "three words can't share two sources, though any two of them could" {
+  hand: List<Text> = ["BEE", "PIE", "TOE"]
+  expect not street_of(["DUE SUE"]).has_separate_sources(hand)
+  expect street_of(["DUE SUE", "CUE"]).has_separate_sources(hand)
+
+  // THE has its vowels in other places, and ZUA is three letters from each.
+  expect not street_of(["DUE SUE", "THE ZUA"]).has_separate_sources(hand)
+}
+
 // Whether changes that each mend a wrong letter can turn `shown` into `word`.
 fn can_make(shown: [u8], word: Str, changes: Int) -> Bool {
   if changes == 0 or shown == word.bytes { return shown == word.bytes }
