@@ -16,9 +16,6 @@ SPEC.md is a brief. These are the answers chosen where it's silent.
 - **Is the seed a secret?** No. It's printed so that a street can be shared, though a player who
   finishes the same seed in another run learns the computer's words. Printing it only at the end
   would stop that, short of searching the million fresh seeds for the street.
-- **Must all three of a hand's words be able to be up at once?** No. About one hand in 500 has two
-  that can only be made from the same word, like ARK and INK from AND on seed 544, and every AND
-  changes alike. The alternative is to deal again, which would change those seeds.
 - **Who wins?** Whoever has more points after six rounds. README.md has the scoring.
 
 ## Rules that must always hold
@@ -34,9 +31,12 @@ SPEC.md is a brief. These are the answers chosen where it's silent.
 8. The computer's words and score stay hidden until the end, and aren't shown if I quit.
 9. Neither the computer nor a hint ever turns a word on the street into an unprintable one, and
    no original sign or rumor is one.
+10. No hand needs the same word of the signs twice.
 
 ## Other rules
 - The travelers never want the same word, though they may fight over the same sign.
+- If either hand would need the same word of the signs twice, both are dealt again, from the same
+  street and rumors. Any other seed keeps its first deal.
 - A word that's on two signs scores once, and a word keeps its points after it's spoiled.
 - A change that alters no sign is allowed. It serves as a pass, a bluff or a trap.
 - The computer's guess doesn't rule out its own words, so saying it aloud gives nothing away.

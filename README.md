@@ -26,6 +26,8 @@ On that street, `tudor O to A before S` turns the first three shops into:
 
 - There are six rounds, and you go first. After every turn, yours or hers, each secret word that's
   on a sign earns its owner 1 point. After the last turn it earns 3. The higher score wins.
+- A hand's three words come from three differently spelled words of the original signs, each two
+  letters from the word that's wanted. You and Dr. Quill may still need the same word of a sign.
 - A vowel becomes a vowel, and a consonant a consonant. Y is a consonant.
 - After a change such as O to A, the next one may neither change nor make an O or an A.
 - An era holds three changes, which replay in the order that they were left. Once the late eras are
@@ -40,9 +42,11 @@ These are proved, for calls that return. Each says where its proof stops.
 - **Signs.** Every sign is its original text passed through all the changes in era order. A change
   rewrites every letter that it describes, and nothing else. Drawing the signs is only tested.
 - **The deal.** The words are dealt once, and no command alters them or the original signs. Each
-  traveler gets three words from the shop windows, none of them on a sign at the start. It's only
-  tested that all six differ, that a hand comes from three shops, that each word can be made in
-  two changes, and that the windows and your own hand don't give hers away.
+  traveler gets three words from the shop windows, none of them on a sign at the start. Every deal
+  is checked for a hand that needs the same word of the signs twice, and no game starts with one
+  that fails. It's only tested that this check is right, that dealing again ends, that all six words
+  differ, that a hand comes from three shops, that each word can be made in two changes, and that
+  the windows and your own hand don't give hers away.
 - **She can't peek.** What Dr. Quill says that she suspects, and the move that she makes, depend on
   nothing but the street, the changes so far, her own words and her temper. A change of hers leaves
   her guess at your words as it was, though it can alter what your later changes do to the signs,

@@ -42,10 +42,17 @@ pub fn Game.new(seed: u32) -> Game {
 
   var rng = random.new(seed)
   street = Street.generate(edit rng)
-  var piles = street.shops.map(shop => shop.rumors)
-  computer_targets = deal(edit piles, edit rng)
-  human_targets = deal(edit piles, edit rng)
-  Game { street, history: Timeline.new(), human_targets, computer_targets }
+
+  // If either hand needs the same word of the signs twice, both are dealt again.
+  loop {
+    var piles = street.shops.map(shop => shop.rumors)
+    computer_targets = deal(edit piles, edit rng)
+    human_targets = deal(edit piles, edit rng)
+    if street.has_separate_sources(computer_targets)
+        and street.has_separate_sources(human_targets) {
+      return Game { street, history: Timeline.new(), human_targets, computer_targets }
+    }
+  }
 }
 
 spec fn is_in_piles(word: Text, piles: [List<Text>]) -> Bool {

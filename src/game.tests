@@ -10,7 +10,7 @@ fn game_after(moves: [Move]) -> Game {
   }
 }
 
-test "each traveler is dealt three rumors of their own, from three shops" (seed: u32) {
+fn check_deal(seed: u32) {
   game = Game.new(seed)
   expect game == Game.new(seed)
   expect Set.of(game.human_targets + game.computer_targets).size == 6
@@ -20,6 +20,17 @@ test "each traveler is dealt three rumors of their own, from three shops" (seed:
     expect game.street.shops.count(shop => shop.rumors.any(word => hand.has(word))) == 3
     expect not hand.any(word => game.street.shows(game.history, word))
   }
+}
+
+test "each traveler is dealt three rumors of their own, from three shops" (seed: u32) {
+  check_deal(seed)
+}
+
+test "a seed that's dealt again keeps its street, and the other rules of the deal" {
+  seed: u32 = each(544, 787, 202, 221, 1086)
+  var rng = random.new(seed)
+  expect Game.new(seed).street == Street.generate(edit rng)
+  check_deal(seed)
 }
 
 test "neither a word's place in the windows nor my own hand tells me who wants it" {

@@ -93,3 +93,15 @@ test "every possible rumor can be made in two changes" {
     }
   }
 }
+
+// So a deal that takes such a rumor from each of the six shops stands, and dealing again ends.
+test "every window has a rumor that comes from a word on no other sign" {
+  for (_, original) in trades {
+    own_words =
+      original.words().filter(word => trades.count(((_, sign)) => sign.words().has(word)) == 1)
+    from_shared_words = words.lexicon
+      .filter(rumor => words.distance(original, rumor) == rumor_distance)
+      .filter(rumor => not own_words.any(word => words.distance(word, rumor) == rumor_distance))
+    expect from_shared_words.size < rumors_per_shop
+  }
+}
