@@ -32,6 +32,7 @@ SPEC.md is a brief. These are the answers chosen where it's silent.
 9. Neither the computer nor a hint ever turns a word on the street into an unprintable one, and
    no original sign or rumor is one.
 10. No hand needs the same word of the signs twice.
+11. The hint doesn't depend on the rival's temper.
 
 ## Other rules
 - The travelers never want the same word, though they may fight over the same sign.

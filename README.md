@@ -55,6 +55,8 @@ These are proved, for calls that return. Each says where its proof stops.
 - **Nor can you.** Until the game is over, no reply to a command depends on her words, except
   through the moves that she makes. That includes `hint`, `try`, `quit`, a refusal and your running
   score. It leaves out the title, whose seed would deal both hands again in another run.
+- **Hints.** Given the same street, words and changes, the hint is the same whichever `--rival` you
+  chose.
 - **Turns.** You go first. An allowed move adds just that change and then one of hers, which the
   rules allow too. A refused move, or any other command, changes nothing. No change is ever lost.
 - **Refusals.** A move is refused just when it turns a letter into itself, mixes a vowel with a

@@ -73,8 +73,8 @@ pub fn answer(edit game: Game, order: Command, rival: Temper) -> Text uses nothi
   }
 }
 
-// Nothing calls the two functions below. Each states a rule about secrets by running two games side
-// by side, and is proved to return true for every such pair.
+// Nothing calls the three functions below. Each states a rule by running two games side by side,
+// and is proved to return true for every such pair.
 
 // Whatever words the player holds, the computer voices the same guess and makes the same move.
 pub fn rival_never_peeks(edit one: Game, edit other: Game, rival: Temper) -> Bool fails nothing {
@@ -99,4 +99,19 @@ pub fn replies_keep_secret(edit one: Game, edit other: Game, order: Command, riv
   prove if one.history == other.history { look_alike(:human, one, other) }
   prove if one.history == other.history { one.total_earned(:human) == other.total_earned(:human) }
   said == said_otherwise or one.history != other.history or one.is_over()
+}
+
+// Given the same street, words and changes, the hint is the same whichever rival was chosen.
+pub fn hint_ignores_temper(
+  edit one: Game,
+  edit other: Game,
+  rival: Temper,
+  other_rival: Temper,
+) -> Bool fails nothing {
+  proved require look_alike(:human, one, other)
+    and one.next_traveler() == :human
+    and not one.is_over()
+  claim result
+
+  answer(edit one, :hint, rival) == answer(edit other, :hint, other_rival)
 }

@@ -183,3 +183,12 @@ test "I may spell what I like, and Dr. Quill may leave it standing" with scenari
     expect output.contains("|     GAT TIT HARA     |")
   })
 }
+
+test "a keen rival doesn't make the hint keen" with scenarios {
+  with_game(() => {
+    // A keen search would pick O to U here.
+    output = transcript("victorian N to K\nhint\nquit\n", "--seed 37 --rival keen")
+    expect output.contains("Suddenly every R becomes T.\n")
+    expect output.contains("The fern whispers: victorian A to O\n")
+  })
+}
