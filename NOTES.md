@@ -11,11 +11,6 @@ SPEC.md is a brief. These are the answers chosen where it's silent.
 - **When does a word "appear"?** When it's a whole word on any sign.
 - **What does the computer know of my words at the start?** Only what I know of its words: they're
   three of the 18 rumors in the shop windows, from three different shops.
-- **May the computer's guess take account of its own changes?** Only to see what mine did. It judges
-  each change of mine by the street just before and just after it.
-- **Is the seed a secret?** No. It's printed so that a street can be shared, though a player who
-  finishes the same seed in another run learns the computer's words. Printing it only at the end
-  would stop that, short of searching the million fresh seeds for the street.
 - **Who wins?** Whoever has more points after six rounds. README.md has the scoring.
 
 ## Rules that must always hold
@@ -40,6 +35,10 @@ SPEC.md is a brief. These are the answers chosen where it's silent.
   street and rumors. Any other seed keeps its first deal.
 - A word that's on two signs scores once, and a word keeps its points after it's spoiled.
 - A change that alters no sign is allowed. It serves as a pass, a bluff or a trap.
+- The computer judges each change of mine by the street just before and just after it, so its
+  earlier changes may alter what my later ones tell it.
+- The seed is in the title, since that's how a street is shared, though finishing the same seed in
+  another run shows the computer's words.
 - The computer's guess doesn't rule out its own words, so saying it aloud gives nothing away.
 - The rival is gentle unless I ask for `--rival keen`, who is readier to give up progress on her own
   words to spoil mine.
