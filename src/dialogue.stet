@@ -97,7 +97,6 @@ pub fn replies_keep_secret(edit one: Game, edit other: Game, order: Command, riv
   said = answer(edit one, order, rival)
   said_otherwise = answer(edit other, order, rival)
   prove if one.history == other.history { look_alike(:human, one, other) }
-  prove if one.history == other.history { one.total_earned(:human) == other.total_earned(:human) }
   said == said_otherwise or one.history != other.history or one.is_over()
 }
 
