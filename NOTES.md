@@ -11,13 +11,15 @@ SPEC.md is a brief. These are the answers chosen where it's silent.
 - **When does a word "appear"?** When it's a whole word on any sign.
 - **What does the computer know of my words at the start?** Only what I know of its words: they're
   three of the 18 rumors in the shop windows, from three different shops.
-- **Who wins?** Whoever has more points after six rounds. README.md has the scoring.
+- **Who wins?** Whoever has more points after six rounds, from words and wagers together. README.md
+  has the scoring.
 
 ## Rules that must always hold
 1. Every sign is exactly its original text, passed through all the changes in era order.
 2. A change rewrites every letter that it describes, and touches nothing else.
 3. Nobody's secret words change once the game has begun.
-4. The computer never peeks: it infers my words only from the changes that I've made.
+4. The computer never peeks: it infers my words only from the changes that I've made. Its wagers,
+   suspicions and moves never depend on my words or my wagers.
 5. We take turns to leave one change each. No change is ever lost, and one that's refused costs
    me nothing.
 6. I'm never stuck: until the game ends there's a move that I can make.
@@ -28,6 +30,11 @@ SPEC.md is a brief. These are the answers chosen where it's silent.
    no original sign or rumor is one.
 10. No hand needs the same word of the signs twice.
 11. The hint doesn't depend on the rival's temper.
+12. A wager is final. Nobody makes one on a word that has been on a sign at the end of any turn, or
+    makes more than one a round, three a game or one on a word.
+13. Wagers are sealed. Until the end, nothing that I'm told depends on the computer's wagers, or on
+    whether mine are right, and quitting reveals neither.
+14. No wager alters the computer's changes, its spoken suspicions, a hint, `try` or `history`.
 
 ## Other rules
 - The travelers never want the same word, though they may fight over the same sign.
@@ -48,6 +55,14 @@ SPEC.md is a brief. These are the answers chosen where it's silent.
   a second copy of it, or turn it into another listed word.
 - If every change that alters a letter would spell an unprintable word, the computer passes, and so
   does the hint.
+- A refused wager changes nothing, and gets the first reason that applies: it isn't one word from
+  the windows, it's my own word, I've wagered on it, it's closed, I've made all three, or I've
+  wagered this round.
+- A wager stands if its word closes later, and both travelers may wager on the same word.
+- The computer compares its suspicions by the whole percent that it would say aloud, and a tie goes
+  to the first in window order. It may wager on a word that isn't among the three that it names.
+- A clue judges the computer's change by the street just before and just after it, so later changes
+  alter nothing in its line but the `(too late)` marks.
 - In a move, `to`, `>` or `->` may stand only between the two letters. So `T to D` lacks an era, and
   its T isn't short for tudor.
 - The end of the input is the same as `quit`, and exits with 0. Input that can't be read exits
