@@ -52,12 +52,11 @@ fn standing(street: Street, history: Timeline, word: Str) -> Text {
 
 // What the player needs to know to take a turn.
 pub fn briefing(street: Street, history: Timeline, targets: [Text], score: Int) -> Text {
-  round = history.moves.size / 2 + 1
   wanted = targets.map(word => standing(street, history, word))
   rooms = Era.all.map(era => "{era.title} {history.room(era)}")
   watched = rules.watched_letters(history).map(letter => "{Char(letter)}")
   var text = """
-    Round {round} of {rounds}. You have {score.with_noun("point", "points")}.
+    Round {history.round()} of {rounds}. You have {score.with_noun("point", "points")}.
     You want {wanted.join(", ")}.
     Room, oldest first: {rooms.join(", ")}.
     """

@@ -33,6 +33,9 @@ pub type Timeline { pub readonly moves: List<Move> = [] }
 
 pub fn Timeline.new() -> Timeline { Timeline {} }
 
+// The round that the next turn belongs to. Rounds count from 1.
+pub fn Timeline.round(self) -> Int { @moves.size / 2 + 1 }
+
 // How many more changes an era can hold.
 pub fn Timeline.room(self, era: Era) -> Int {
   changes_per_era - @moves.count(move => move.era == era)

@@ -1,0 +1,42 @@
+// Sealed bets that the opponent wants a word. Nothing here is given the opponent's words or wagers,
+// so a refusal can't give them away.
+import ./street { Street, is_up }
+import ./timeline { Move, Timeline }
+
+pub const wagers_each = 3
+
+pub data Wager { word: Text, round: Int }
+
+pub type Refusal = not_in_windows | own_word | same_word | closed | none_left | same_round
+
+// Whether any turn so far has ended with the word on a sign.
+pub spec fn has_been_up(word: Str, street: Street, moves: [Move]) -> Bool {
+  any turn in 0..moves.size { is_up(word, street, moves[..turn + 1]) }
+}
+
+pub fn is_closed(word: Str, street: Street, history: Timeline) -> Bool {
+  claim result == has_been_up(word, street, history.moves)
+
+  for turn in 0..history.moves.size {
+    if street.shows(history.as_of(turn + 1), word) { return true }
+  }
+
+  false
+}
+
+// Why a traveler, who has these words and has made these wagers, may not wager on `word` now.
+pub fn refusal(
+  word: Str,
+  street: Street,
+  history: Timeline,
+  own_targets: [Text],
+  made: [Wager],
+) -> Refusal? {
+  if not street.rumors().has(word) { return :not_in_windows }
+  if own_targets.has(word) { return :own_word }
+  if made.any(wager => wager.word == word) { return :same_word }
+  if is_closed(word, street, history) { return :closed }
+  if made.size >= wagers_each { return :none_left }
+  if made.any(wager => wager.round == history.round()) { return :same_round }
+  none
+}
