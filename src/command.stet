@@ -2,7 +2,7 @@
 import ./spelling { Change, Context, Letter }
 import ./timeline { Era, Move }
 
-pub type Command = play(Move) | preview(Move) | street | history | hint | help | quit
+pub type Command = play(Move) | preview(Move) | wager(Text) | street | history | hint | help | quit
 
 pub table Mistake | message: Str {
   unknown_word    | "Begin with an era, as in: tudor O to A before T. Or type help."
@@ -20,6 +20,8 @@ pub fn parse(line: Str) -> Command {
     ["help"] | ["?"] => :help
     ["quit"] => :quit
     ["try", ..] => :preview(parse_move(words[1..]))
+    // No word, or several, is refused later, like anything else that isn't in a window.
+    ["wager", ..] => :wager(words[1..].join(" ").upper_ascii())
     else => :play(parse_move(words))
   }
 }

@@ -8,7 +8,13 @@ import ./search { Temper }
 import ./timeline { Move, Traveler }
 
 fn briefing(game: Game) -> Text {
-  narration.briefing(game.street, game.history, game.targets(:human), game.score(:human))
+  narration.briefing(
+    game.street,
+    game.history,
+    game.targets(:human),
+    game.wagers(:human),
+    game.score(:human),
+  )
 }
 
 // The computer says what it suspects, and then plays.
@@ -25,11 +31,13 @@ pub fn answer(edit game: Game, order: Command, rival: Temper) -> Text uses nothi
   claim every traveler: Traveler { game.targets(traveler) == (old game).targets(traveler) }
 
   // An allowed move is followed by one of the computer's, which comes from its own words and the
-  // chosen temper. Any other command costs nothing.
+  // chosen temper. A wager doesn't use the turn, and any other command costs nothing.
   claim if order is :play(move) and rules.allows((old game).history, move) {
     midway = (old game).history.adding(move)
     reply = search.best_move(game.street, midway, game.targets(:computer), rival)
     game.history.moves == (old game).history.moves + [move, reply]
+  } else if order is :wager(_) {
+    game.history == (old game).history
   } else {
     identical(game, old game)
   }
@@ -64,6 +72,10 @@ pub fn answer(edit game: Game, order: Command, rival: Temper) -> Text uses nothi
       var imagined = copy game
       imagined.play(move) catch reason { return narration.refusal(reason) }
       "\nJust suppose...\n{narration.last_turn(imagined.street, imagined.history)}"
+    }
+    :wager(word) => {
+      game.wager(word) catch reason { return narration.wager_refusal(word, reason) }
+      narration.wager_sealed(word)
     }
     :history => narration.chronicle(game.street, game.history)
     :street => "{narration.picture(game.street, game.history)}\n{briefing(game)}"

@@ -1,9 +1,10 @@
-// One duel: the secret words, the turns and the score.
+// One duel: the secret words, the turns, the wagers and the score.
 import random
 import ./rules
 import ./search { Temper }
 import ./street { Street, is_up, targets_each }
 import ./timeline { Move, Timeline, Traveler, total_turns, traveler_on }
+import ./wagers { Wager }
 
 pub const last_turn_points = 3
 
@@ -12,6 +13,8 @@ pub type Game {
   pub readonly history: Timeline,
   human_targets: List<Text>,
   computer_targets: List<Text>,
+  human_wagers: List<Wager> = [],
+  computer_wagers: List<Wager> = [],
 }
   // Each traveler wants three of the street's rumors, and starts with none of them on a sign.
   claim is_fair_hand(@human_targets, @street) and is_fair_hand(@computer_targets, @street)
@@ -72,11 +75,13 @@ fn deal(edit piles: List<List<Text>>, edit rng: random.Rng) -> List<Text> {
   hand.sorted()
 }
 
-// Whether two games agree in all that this traveler knows. The opponent's words may differ.
+// Whether two games agree in all that this traveler knows. The opponent's words and wagers may
+// differ.
 pub spec fn look_alike(traveler: Traveler, one: Game, other: Game) -> Bool {
   one.street == other.street
     and one.history == other.history
     and one.targets(traveler) == other.targets(traveler)
+    and one.wagers(traveler) == other.wagers(traveler)
 }
 
 pub fn Game.targets(self, traveler: Traveler) -> [Text] {
@@ -86,6 +91,14 @@ pub fn Game.targets(self, traveler: Traveler) -> [Text] {
   match traveler {
     :human => @human_targets
     :computer => @computer_targets
+  }
+}
+
+// In the order that they were made.
+pub fn Game.wagers(self, traveler: Traveler) -> [Wager] {
+  match traveler {
+    :human => @human_wagers
+    :computer => @computer_wagers
   }
 }
 
@@ -107,6 +120,18 @@ pub fn Game.play(edit self, move: Move) {
 
   if rules.refusal(@history, move) is some(reason) { fail reason }
   @history.add(move)
+}
+
+// Seals a wager for the traveler whose turn it is, who keeps the turn.
+pub fn Game.wager(edit self, word: Str) {
+  require not @is_over()
+
+  traveler = @next_traveler()
+  refusal = wagers.refusal(word, @street, @history, @targets(traveler), @wagers(traveler))
+  if refusal is some(reason) { fail reason }
+
+  edit made = if traveler == :human { @human_wagers } else { @computer_wagers }
+  made.push(Wager { word, round: @history.round() })
 }
 
 // A word earns 1 point for each turn that ends with it on the street, and 3 for the twelfth.

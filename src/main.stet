@@ -18,11 +18,13 @@ data Options {
 
 Options is cli.Cli { rival as "--rival" }
 
-// The words are dealt once, and only `dialogue.answer`, which is proved to keep them secret, may
-// look at them or play a move.
+// The words are dealt once, and only `dialogue.answer`, which is proved to keep secrets, may look
+// at the words and the wagers, play a move or make a wager.
 claim before Game.new(_) { Game.new never called }
 claim never uses Game.targets except [dialogue.answer]
+claim never uses Game.wagers except [dialogue.answer]
 claim never uses Game.play except [dialogue.answer]
+claim never uses Game.wager except [dialogue.answer]
 
 fn duel(seed: u32, rival: Temper) {
   claim before dialogue.answer(_, _, temper) { temper == rival }

@@ -9,6 +9,17 @@ fn transcript(input: Str, options: Str = "--seed 7") -> Text {
   outcome.stdout
 }
 
+// What's printed in answer to each line of the input, and then to its end.
+fn replies(input: Str, options: Str) -> List<Text> {
+  transcript(input, options).split_text("Your move?\n").list()[1..].map(reply => Text(reply.trim()))
+}
+
+// Types each line in turn, and expects the lines beside it somewhere in its reply.
+fn check_replies(options: Str, script: [(Str, Str)]) {
+  said = replies(script.map(((line, _)) => "{line}\n").join(""), options)
+  for at, (_, expected) in script { expect "\n{said[at]}\n".contains("\n{expected}\n") }
+}
+
 test "a whole game prints the street each turn, and ends by revealing both hands" with scenarios {
   rival = each(Temper.all)
   var game = Game.new(7), input = ""
@@ -191,4 +202,62 @@ test "a keen rival doesn't make the hint keen" with scenarios {
     expect output.contains("Suddenly every R becomes T.\n")
     expect output.contains("The fern whispers: victorian A to O\n")
   })
+}
+
+test "a wager keeps my turn and my running score, and is listed in the briefing" with scenarios {
+  with_game(() => {
+    said = replies(
+      "victorian A to I\nwager fawn\nstreet\nvictorian D to K after N\n  WAGER   Seal \nstreet\nhint\n",
+      "--seed 4242",
+    )
+    expect not said[0].contains("wager")
+    expect said[1] == "Your wager on FAWN is sealed."
+    expect said[2..4].all(reply => reply.contains("\nYour wagers: FAWN.\n"))
+    expect said[4] == "Your wager on SEAL is sealed."
+    expect said[5].ends_with("""
+      Round 3 of 6. You have 2 points.
+      You want DEN (from DOG), INK (it's up!), YARN (from FEWN).
+      Your wagers: FAWN, SEAL.
+      Room, oldest first: Roman 3, Norman 3, Tudor 2, Victorian 0. Watched: H and S.
+      """)
+    expect said[6] == "The fern whispers: tudor O to E"
+    expect said[7] == "You slip home, and leave history unfinished."
+  })
+}
+
+test "a refused wager is told why, and costs nothing" with scenarios {
+  with_game(() => check_replies("--seed 4242", [
+    ("wager", "Name one word from the shop windows."),
+    ("wager fern", "Name one word from the shop windows."),
+    ("wager fawn seal", "Name one word from the shop windows."),
+    ("wager ink", "INK is one of your own words."),
+    ("victorian C to M", "Round 2 of 6. You have 0 points."),
+    ("try wager map", "Begin with an era, as in: tudor O to A before T. Or type help."),
+    // This shows MAP, but doesn't close it.
+    ("try tudor R to P", "Just suppose..."),
+    ("wager map", "Your wager on MAP is sealed."),
+    ("wager map", "You have already wagered on MAP."),
+    ("tudor O to U", "The scribes are watching O this turn. Try another letter."),
+    ("wager jinx", "You have already wagered this round."),
+    ("tudor R to P", "Your wagers: MAP."),
+    ("wager map", "You have already wagered on MAP."),
+    ("wager seal", "Too late: SEAL has been on a sign."),
+    ("roman A to E", "Your wagers: MAP."),
+    ("wager seal", "Too late: SEAL has been on a sign."),
+    ("wager fawn", "Your wager on FAWN is sealed."),
+    ("street", "Your wagers: MAP, FAWN."),
+  ]))
+}
+
+test "I get three wagers in a game" with scenarios {
+  with_game(() => check_replies("--seed 12", [
+    ("wager FORK", "Your wager on FORK is sealed."),
+    ("roman Q to X before Q", "Your wagers: FORK."),
+    ("wager POND", "Your wager on POND is sealed."),
+    ("roman Q to X before Q", "Your wagers: FORK, POND."),
+    ("wager WAND", "Your wager on WAND is sealed."),
+    ("wager SALT", "You have made all 3 of your wagers."),
+    ("roman Q to X before Q", "Your wagers: FORK, POND, WAND."),
+    ("wager SALT", "You have made all 3 of your wagers."),
+  ]))
 }

@@ -8,6 +8,7 @@ import ./ripples { Ripple, Step }
 import ./rules { Refusal }
 import ./street { Street, targets_each }
 import ./timeline { Era, Move, Timeline, Traveler, changes_per_era, total_turns, traveler_on }
+import ./wagers { Wager, wagers_each }
 import ./words
 
 const rounds = total_turns / 2
@@ -29,6 +30,7 @@ pub const help: Text = """
     tudor O to A before T    leave a change. In short: t o a before t
                              Also: after T, at start, at end, or just O to A
     try tudor O to A         see what a change would do, without playing it
+    wager FAWN               bet that she wants FAWN, and still take your turn
     history                  see every change, and how each era spells the signs
     street, hint, help, quit
   """
@@ -51,15 +53,25 @@ fn standing(street: Street, history: Timeline, word: Str) -> Text {
 }
 
 // What the player needs to know to take a turn.
-pub fn briefing(street: Street, history: Timeline, targets: [Text], score: Int) -> Text {
+pub fn briefing(
+  street: Street,
+  history: Timeline,
+  targets: [Text],
+  made: [Wager],
+  score: Int,
+) -> Text {
   wanted = targets.map(word => standing(street, history, word))
   rooms = Era.all.map(era => "{era.title} {history.room(era)}")
   watched = rules.watched_letters(history).map(letter => "{Char(letter)}")
   var text = """
     Round {history.round()} of {rounds}. You have {score.with_noun("point", "points")}.
     You want {wanted.join(", ")}.
-    Room, oldest first: {rooms.join(", ")}.
     """
+  if not made.is_empty() {
+    text += "\nYour wagers: {made.map(wager => wager.word).join(", ")}."
+  }
+
+  text += "\nRoom, oldest first: {rooms.join(", ")}."
   if not watched.is_empty() { text += " Watched: {watched.join(" and ")}." }
   text
 }
@@ -70,6 +82,19 @@ pub fn refusal(reason: Refusal) -> Text {
     :vowel_and_consonant => "That would never catch on. Vowels (AEIOU) only trade with vowels."
     :watched(letter) => "The scribes are watching {Char(letter)} this turn. Try another letter."
     :era_is_full(era) => "The {era.title} era is full. Visit another."
+  }
+}
+
+pub fn wager_sealed(word: Str) -> Text { "Your wager on {word} is sealed." }
+
+pub fn wager_refusal(word: Str, reason: wagers.Refusal) -> Text {
+  match reason {
+    :not_in_windows => "Name one word from the shop windows."
+    :own_word => "{word} is one of your own words."
+    :same_word => "You have already wagered on {word}."
+    :closed => "Too late: {word} has been on a sign."
+    :none_left => "You have made all {wagers_each} of your wagers."
+    :same_round => "You have already wagered this round."
   }
 }
 
