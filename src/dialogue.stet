@@ -6,6 +6,7 @@ import ./narration
 import ./rules
 import ./search { Temper }
 import ./timeline { Move, Traveler }
+import ./wagers
 
 fn briefing(game: Game) -> Text {
   narration.briefing(
@@ -17,9 +18,21 @@ fn briefing(game: Game) -> Text {
   )
 }
 
-// The computer says what it suspects, and then plays.
+fn rival_wager(edit game: Game, rival: Temper) {
+  word = wagers.choose(
+    game.street,
+    game.history,
+    game.targets(:computer),
+    game.wagers(:computer),
+    rival,
+  ) else return
+  game.wager(word) catch _ { panic("a chosen wager is allowed") }
+}
+
+// The computer says what it suspects, may wager in silence, and then plays.
 fn rival_turn(edit game: Game, rival: Temper) -> Text {
   suspicions = narration.suspicions(game.street, game.history)
+  rival_wager(edit game, rival)
   game.play(game.suggest(rival)) catch _ { panic("a suggested move is allowed") }
   "{suspicions}\n{narration.last_turn(game.street, game.history)}"
 }

@@ -1,5 +1,7 @@
 // Sealed bets that the opponent wants a word. Nothing here is given the opponent's words or wagers,
-// so a refusal can't give them away.
+// so neither a refusal nor the computer's choice can depend on them.
+import ./guess
+import ./search { Temper }
 import ./street { Street, is_up }
 import ./timeline { Move, Timeline }
 
@@ -39,4 +41,19 @@ pub fn refusal(
   if made.size >= wagers_each { return :none_left }
   if made.any(wager => wager.round == history.round()) { return :same_round }
   none
+}
+
+// The word that the computer suspects most, of those that it may wager on, if it's sure enough. A
+// tie goes to the first in the windows.
+pub fn choose(
+  street: Street,
+  history: Timeline,
+  own_targets: [Text],
+  made: [Wager],
+  temper: Temper,
+) -> Text? uses nothing {
+  likeliest = try guess.suspects(:human, street, history)
+    .filter(suspect => refusal(suspect.word, street, history, own_targets, made) is none)
+    .max_by(suspect => suspect.percent)
+  if likeliest.percent >= temper.percent_worth_wagering { likeliest.word } else { none }
 }
