@@ -4,7 +4,7 @@ import ./rules
 import ./search { Temper }
 import ./street { Street, is_up, targets_each }
 import ./timeline { Move, Timeline, Traveler, total_turns, traveler_on }
-import ./wagers { Wager }
+import ./wagers { Wager, stake }
 
 pub const last_turn_points = 3
 
@@ -165,13 +165,31 @@ pub fn Game.score(self, traveler: Traveler) -> Int {
   @targets(traveler).sum(word => @points(word))
 }
 
+// To the words' points, a wager adds 2 if the opponent wants its word, and otherwise takes 2 away.
+pub spec fn Game.earned_in_all(self, traveler: Traveler) -> Int {
+  wanted = @targets(traveler.opponent())
+  right = @wagers(traveler).count(wager => wanted.has(wager.word))
+  wrong = @wagers(traveler).size - right
+  @total_earned(traveler) + 2 * right - 2 * wrong
+}
+
+pub fn Game.payoff(self, traveler: Traveler, wager: Wager) -> Int {
+  if @targets(traveler.opponent()).has(wager.word) { stake } else { -stake }
+}
+
+pub fn Game.final_score(self, traveler: Traveler) -> Int {
+  claim result == @earned_in_all(traveler)
+
+  @score(traveler) + @wagers(traveler).sum(wager => @payoff(traveler, wager))
+}
+
 // Returns none for a tie.
 pub fn Game.leader(self) -> Traveler? {
   claim every traveler: Traveler {
-    (result == traveler) == (@total_earned(traveler) > @total_earned(traveler.opponent()))
+    (result == traveler) == (@earned_in_all(traveler) > @earned_in_all(traveler.opponent()))
   }
 
-  lead = @score(:human) - @score(:computer)
+  lead = @final_score(:human) - @final_score(:computer)
   if lead > 0 { :human } else if lead < 0 { :computer } else { none }
 }
 

@@ -1,5 +1,6 @@
 // These tests run the real main on a simulated machine.
 import server/scenarios { becomes_true, run_command, start_command }
+import ./wagers
 
 fn with_game(scene: fn()) { scenarios.run(main, autostart: false, scene) }
 
@@ -27,6 +28,11 @@ test "a whole game prints the street each turn, and ends by revealing both hands
     move = game.suggest(:keen)
     input += "{command.line_for(move)}\n"
     game.play(move)
+    (hand, made) = (game.targets(:computer), game.wagers(:computer))
+    if wagers.choose(game.street, game.history, hand, made, rival) is some(word) {
+      game.wager(word)
+    }
+
     game.play(game.suggest(rival))
   }
 
@@ -260,4 +266,154 @@ test "I get three wagers in a game" with scenarios {
     ("roman Q to X before Q", "Your wagers: FORK, POND, WAND."),
     ("wager SALT", "You have made all 3 of your wagers."),
   ]))
+}
+
+// Plays a whole game, and returns what's printed once the ink is dry.
+fn reckoning(options: Str, lines: [Str]) -> Text {
+  output = transcript(lines.join("\n"), options)
+  (_, some(ending)) = output.cut_text("The ink is dry.\n") else panic("the game is over")
+  ending.trim_suffix("\n")
+}
+
+test "wrong wagers can leave me below zero" with scenarios {
+  lines = [
+    "wager FORK",
+    "roman Q to X before Q",
+    "wager POND",
+    "roman Q to X before Q",
+    "wager WAND",
+    "wager SALT",
+    "roman Q to X before Q",
+    "wager SALT",
+    "norman Q to X before Q",
+    "norman Q to X before Q",
+    "norman Q to X before Q",
+  ]
+  with_game(() => {
+    expect reckoning("--seed 12", lines) == """
+      You wanted CAKE (0), PAW (0), WASP (0): 0 points.
+      Dr. Quill wanted LARD (11), RAFT (7), WAX (0): 18 points.
+      You wagered on FORK (-2), POND (-2), WAND (-2).
+      Dr. Quill made no wagers.
+      In all: you -6, Dr. Quill 18.
+      Dr. Quill wins, and corrects your spelling on the way out.
+      """
+  })
+}
+
+test "my wagers win a game that the words would draw" with scenarios {
+  lines = [
+    "victorian R to P",
+    "wager YAK",
+    "victorian C to N before A",
+    "tudor H to C before E",
+    "wager VEST",
+    "norman R to P at end",
+    "norman B to N before A",
+    "clues",
+    "roman A to U",
+  ]
+  with_game(() => {
+    expect reckoning("--seed 1", lines) == """
+      You wanted CAKE (0), CORN (0), NAP (3): 3 points.
+      Dr. Quill wanted FIRE (0), VEST (0), YAK (3): 3 points.
+      You wagered on YAK (+2), VEST (+2).
+      Dr. Quill wagered on NAP (+2), CAKE (+2), BUN (-2).
+      In all: you 7, Dr. Quill 5.
+      You win! Everyone agrees that it has always been spelled that way.
+      """
+  })
+}
+
+test "her wagers win a game that the words would lose" with scenarios {
+  lines = [
+    "victorian A to E",
+    "victorian E to I before E",
+    "tudor N to H",
+    "norman A to E at end",
+    "norman M to G",
+    "roman N to C",
+  ]
+  with_game(() => {
+    expect reckoning("--seed 32 --rival keen", lines) == """
+      You wanted HEN (0), HUG (0), PIE (4): 4 points.
+      Dr. Quill wanted BIRD (1), CAKE (0), DAFT (0): 1 point.
+      You made no wagers.
+      Dr. Quill wagered on PIE (+2), HEN (+2).
+      In all: you 4, Dr. Quill 5.
+      Dr. Quill wins, and corrects your spelling on the way out.
+      """
+  })
+}
+
+test "wagers can make a draw, and she's too late for a word that I've just made" with scenarios {
+  lines = [
+    "victorian B to R before A",
+    "wager BULL",
+    "victorian B to R before U",
+    "wager CANE",
+    "tudor U to A",
+    "wager RING",
+    "norman D to G after N",
+    "norman M to K before I",
+    "roman F to W before I",
+  ]
+  with_game(() => {
+    expect reckoning("--seed 4", lines) == """
+      You wanted KING (3), RAM (0), RAT (0): 3 points.
+      Dr. Quill wanted BULL (0), CANE (0), RING (5): 5 points.
+      You wagered on BULL (+2), CANE (+2), RING (+2).
+      Dr. Quill wagered on RAT (+2), RAM (+2).
+      In all: you 9, Dr. Quill 9.
+      It's a draw. The sign painters would like a word with you both.
+      """
+  })
+}
+
+test "she passes over her own word, and wagers on the next that she suspects" with scenarios {
+  lines = [
+    "victorian S to L at start",
+    "victorian L to N",
+    "wager FEET",
+    "norman T to L",
+    "wager FEZ",
+    "norman O to E",
+    "norman E to O",
+    "clues",
+    "roman N to K",
+  ]
+  with_game(() => {
+    expect reckoning("--seed 71 --rival keen", lines) == """
+      You wanted BELL (0), FORK (1), POND (0): 1 point.
+      Dr. Quill wanted FEET (1), FEZ (0), LAVA (1): 2 points.
+      You wagered on FEET (+2), FEZ (+2).
+      Dr. Quill wagered on POND (+2), DEN (-2).
+      In all: you 5, Dr. Quill 2.
+      You win! Everyone agrees that it has always been spelled that way.
+      """
+  })
+}
+
+test "bluffs cost her the game" with scenarios {
+  lines = [
+    "roman L to Z",
+    "wager MIST",
+    "victorian T to C at start",
+    "roman D to M after A",
+    "wager LOVE",
+    "tudor E to O",
+    "wager PAW",
+    "norman F to C before E",
+    "norman H to B before A",
+  ]
+  with_game(() => {
+    expect reckoning("--seed 92 --rival keen", lines) == """
+      You wanted CORN (0), DOVE (0), YAK (0): 0 points.
+      Dr. Quill wanted FIRE (3), LOVE (0), PAW (0): 3 points.
+      You wagered on MIST (-2), LOVE (+2), PAW (+2).
+      Dr. Quill wagered on MAZE (-2), COD (-2), YAM (-2).
+      In all: you 2, Dr. Quill -3.
+      You win! Everyone agrees that it has always been spelled that way.
+      """
+  })
 }

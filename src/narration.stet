@@ -8,7 +8,7 @@ import ./ripples { Ripple, Step }
 import ./rules { Refusal }
 import ./street { Street, targets_each }
 import ./timeline { Era, Move, Timeline, Traveler, changes_per_era, total_turns, traveler_on }
-import ./wagers { Wager, wagers_each }
+import ./wagers { Wager, stake, wagers_each }
 import ./words
 
 const rounds = total_turns / 2
@@ -26,6 +26,8 @@ pub const help: Text = """
   - A vowel (AEIOU) becomes a vowel, and a consonant a consonant.
   - The two letters of a change are watched, and off limits, on the next turn.
   - An era holds {changes_per_era} changes, which replay in the order that they were left.
+  - Wager that she wants a word, before it's ever up: +{stake} at the end if right, -{stake}
+    if wrong. You get one a round, and {wagers_each} in all. She wagers on yours too, unseen.
 
     tudor O to A before T    leave a change. In short: t o a before t
                              Also: after T, at start, at end, or just O to A
@@ -156,6 +158,17 @@ fn reveal_hand(game: Game, traveler: Traveler) -> Text {
   "{name(traveler)} wanted {hand}: {game.score(traveler).with_noun("point", "points")}."
 }
 
+fn reveal_wagers(game: Game, traveler: Traveler) -> Text {
+  settled = game.wagers(traveler).map(wager => {
+    payoff = game.payoff(traveler, wager)
+    sign = if payoff > 0 { "+" } else { "" }
+    "{wager.word} ({sign}{payoff})"
+  })
+
+  if settled.is_empty() { return "{name(traveler)} made no wagers." }
+  "{name(traveler)} wagered on {settled.join(", ")}."
+}
+
 pub fn ending(game: Game) -> Text {
   verdict = match game.leader() {
     some(:human) => "You win! Everyone agrees that it has always been spelled that way."
@@ -163,5 +176,13 @@ pub fn ending(game: Game) -> Text {
     none => "It's a draw. The sign painters would like a word with you both."
   }
 
-  "The ink is dry.\n{reveal_hand(game, :human)}\n{reveal_hand(game, :computer)}\n{verdict}"
+  """
+    The ink is dry.
+    {reveal_hand(game, :human)}
+    {reveal_hand(game, :computer)}
+    {reveal_wagers(game, :human)}
+    {reveal_wagers(game, :computer)}
+    In all: you {game.final_score(:human)}, Dr. Quill {game.final_score(:computer)}.
+    {verdict}
+    """
 }

@@ -64,6 +64,9 @@ test "the ending tells of a win, a loss or a draw" {
     The ink is dry.
     You wanted ELK (13), HUT (0), LIME (0): 13 points.
     Dr. Quill wanted CANE (0), MOSS (0), SALT (0): 0 points.
+    You made no wagers.
+    Dr. Quill made no wagers.
+    In all: you 13, Dr. Quill 0.
     You win! Everyone agrees that it has always been spelled that way.
     """
   expect ending_after([visit(:roman, 'I', 'A'), visit(:roman, 'F', 'C')]).contains("Quill wins")

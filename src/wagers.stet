@@ -6,6 +6,7 @@ import ./street { Street, is_up }
 import ./timeline { Move, Timeline }
 
 pub const wagers_each = 3
+pub const stake = 2
 
 pub data Wager { word: Text, round: Int }
 

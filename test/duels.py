@@ -164,8 +164,23 @@ def check_dialogue(lines, output):
     return story
 
 
+def check_settlement(output, hands, scores):
+    *told, in_all, verdict = output.splitlines()[-4:]
+    wagers = [re.findall(r"(\w+) \(", line) for line in told]
+    totals = []
+    for who, name in enumerate(["You", "Dr. Quill"]):
+        payoffs = [2 if word in hands[1 - who] else -2 for word in wagers[who]]
+        listed = ", ".join(f"{word} ({payoff:+})" for word, payoff in zip(wagers[who], payoffs))
+        assert told[who] == (f"{name} wagered on {listed}." if listed else f"{name} made no wagers.")
+        totals.append(scores[who] + sum(payoffs))
+
+    mine, hers = totals
+    assert in_all == f"In all: you {mine}, Dr. Quill {hers}."
+    assert ("You win" if mine > hers else "Quill wins" if hers > mine else "a draw") in verdict
+
+
 def referee(output):
-    """Checks one duel, and returns the two scores."""
+    """Checks one duel, and returns what each traveler's words earned."""
     changes = CHANGE.findall(output)
     assert [change[0] for change in changes] == ["You", "Dr. Quill"] * 6
 
@@ -186,9 +201,8 @@ def referee(output):
     reminders = re.findall(r"^You want (.*)", output, re.M)
     assert [re.findall(r"(\w+) \(", line) for line in reminders] == [hands[0]] * 6
 
-    mine, hers = scores
-    assert ("You win" if mine > hers else "Quill wins" if hers > mine else "a draw") in output
-    return mine, hers
+    check_settlement(output, hands, scores)
+    return scores
 
 
 def follow_hints(command):
