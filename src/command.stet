@@ -2,7 +2,16 @@
 import ./spelling { Change, Context, Letter }
 import ./timeline { Era, Move }
 
-pub type Command = play(Move) | preview(Move) | wager(Text) | street | history | hint | help | quit
+pub type Command =
+  | play(Move)
+  | preview(Move)
+  | wager(Text)
+  | clues
+  | street
+  | history
+  | hint
+  | help
+  | quit
 
 pub table Mistake | message: Str {
   unknown_word    | "Begin with an era, as in: tudor O to A before T. Or type help."
@@ -14,6 +23,7 @@ pub fn parse(line: Str) -> Command {
   plain = line.lower_ascii().replace("->", " to ").replace(">", " to ")
   words = plain.words().list()
   match words {
+    ["clues"] => :clues
     ["street"] => :street
     ["history"] => :history
     ["hint"] => :hint

@@ -90,6 +90,7 @@ pub fn answer(edit game: Game, order: Command, rival: Temper) -> Text uses nothi
       game.wager(word) catch reason { return narration.wager_refusal(word, reason) }
       narration.wager_sealed(word)
     }
+    :clues => narration.clues(game.street, game.history, game.targets(:human))
     :history => narration.chronicle(game.street, game.history)
     :street => "{narration.picture(game.street, game.history)}\n{briefing(game)}"
     :hint => narration.hint(game.suggest(:gentle))

@@ -14,7 +14,7 @@ test "a duel reaches its end even if I wear the vowels away" {
         .min_by(option => Set.of(game.history.adding(option).replay(game.street.original())).size)
       else panic("at most two vowels are watched")
 
-    for order in [Command.hint, :street, :history, :preview(move), :play(move)] {
+    for order in [Command.hint, :clues, :street, :history, :preview(move), :play(move)] {
       _ = answer(edit game, order, rival)
     }
   }

@@ -52,6 +52,19 @@ fn last_progress(street: Street, history: Timeline) -> List<Int> {
   List.filled_by(before.size, rumor => before[rumor] - after[rumor])
 }
 
+// For each of the traveler's changes, the rumors that it brought nearer, in the street's order.
+pub fn brought_nearer(traveler: Traveler, street: Street, history: Timeline) -> List<List<Text>> {
+  clues(traveler, history).map(clue => {
+    progress = last_progress(street, clue)
+    var nearer = List<Text>()
+    for at, rumor in street.rumors() {
+      if progress[at] > 0 { nearer.push(rumor) }
+    }
+
+    nearer
+  })
+}
+
 // The relative odds that a traveler makes a change, given its net progress for their hand. None is
 // zero, since they may be bluffing, blocking or mistaken.
 table likelihood(progress: Int) -> Int {

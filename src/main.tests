@@ -417,3 +417,43 @@ test "bluffs cost her the game" with scenarios {
       """
   })
 }
+
+test "there's a line of clues for each change of hers" with scenarios {
+  with_game(() => {
+    said =
+      replies("clues\nvictorian A to I\nclues\nvictorian D to K after N\nclues\n", "--seed 4242")
+    expect said[0] == "Dr. Quill has left no clues yet."
+    expect said[2] == "Round 1: FAWN"
+    expect said[4] == "Round 1: FAWN\nRound 2: SEAL"
+  })
+}
+
+fn clues_after(options: Str, moves: [Str]) -> Text {
+  replies("{moves.join("\n")}\nclues\n", options)[moves.size]
+}
+
+test "a clue marks a word that has closed since, and may list nothing" with scenarios {
+  with_game(() => {
+    expect clues_after("--seed 4242", ["v c m", "t r p", "r a e"]) == """
+      Round 1: SEAL (too late)
+      Round 2: SEAL (too late)
+      Round 3: FAWN
+      """
+    moves = ["v r p", "v c n before a", "t h c before e", "n r p at end", "n b n before a"]
+    expect clues_after("--seed 1", moves) == """
+      Round 1: YAK (too late)
+      Round 2: YAK (too late)
+      Round 3: VEST
+      Round 4: nothing
+      Round 5: YAK (too late)
+      """
+    against_keen = ["v s l at start", "v l n", "n t l", "n o e", "n e o"]
+    expect clues_after("--seed 71 --rival keen", against_keen) == """
+      Round 1: LAVA (too late)
+      Round 2: FEET (too late)
+      Round 3: FEZ
+      Round 4: FEET (too late)
+      Round 5: FEZ
+      """
+  })
+}

@@ -33,6 +33,7 @@ pub const help: Text = """
                              Also: after T, at start, at end, or just O to A
     try tudor O to A         see what a change would do, without playing it
     wager FAWN               bet that she wants FAWN, and still take your turn
+    clues                    see which words each change of hers brought nearer
     history                  see every change, and how each era spells the signs
     street, hint, help, quit
   """
@@ -142,6 +143,20 @@ pub fn chronicle(street: Street, history: Timeline) -> Text {
   }
 
   text
+}
+
+// The words that each of the computer's changes brought nearer, other than the player's own.
+pub fn clues(street: Street, history: Timeline, targets: [Text]) -> Text {
+  var lines = List<Text>()
+  for at, nearer in guess.brought_nearer(:computer, street, history) {
+    marked = nearer
+      .filter(word => not targets.has(word))
+      .map(word => if wagers.is_closed(word, street, history) { "{word} (too late)" } else { word })
+    listed = if marked.is_empty() { "nothing" } else { marked.join(", ") }
+    lines.push("Round {at + 1}: {listed}")
+  }
+
+  if lines.is_empty() { "Dr. Quill has left no clues yet." } else { lines.join("\n") }
 }
 
 pub fn suspicions(street: Street, history: Timeline) -> Text {

@@ -1,4 +1,4 @@
-import ./helpers { idle, other_idle, visit }
+import ./helpers { idle, other_idle, small_street, timeline_of, visit }
 
 fn game_after(moves: [Move]) -> Game {
   var game = Game.new(7)
@@ -46,6 +46,13 @@ test "she names her three strongest suspicions, strongest first, and no weak one
     "Dr. Quill suspects that you want ELK (88%), LIME (59%).",
     "Dr. Quill suspects that you want LIME (91%), ELK (86%), HUT (50%).",
   ]
+}
+
+test "a clue lists words in window order, and leaves out mine" {
+  history = timeline_of([idle(:roman), visit(:tudor, 'H', 'D')])
+  expect clues(small_street(), history, ["BARN"]) == "Round 1: DOG, DEER"
+  expect clues(small_street(), history, ["DOG"]) == "Round 1: DEER"
+  expect clues(small_street(), history, ["DEER", "DOG"]) == "Round 1: nothing"
 }
 
 // The ending of a game in which both travelers pass after these rounds.
