@@ -1,9 +1,11 @@
 #!/usr/bin/env python3
 """Plays whole duels against the built program, and referees them from what it prints.
 
-The referee works out every street, score and refusal for itself, with regular expressions.
+The referee works out every street, score, refusal, clue and wager for itself.
 """
 import codecs
+import itertools
+import math
 import os
 import random
 import re
@@ -11,6 +13,7 @@ import subprocess
 
 YEARS = {"roman": "120", "norman": "1086", "tudor": "1540", "victorian": "1870"}
 SIGN = re.compile(r"\| +([A-Z][A-Z ]+[A-Z]) +\|")
+WINDOW = re.compile(r"\|_+ ([a-z ]+) _+\|")
 CHANGE = re.compile(
     r"(You|Dr\. Quill) visited the \w+ era, in (\d+)\..*\n"
     r"Suddenly every (\w) (.*?) ?becomes (\w)\."
@@ -34,6 +37,16 @@ def random_move(rng):
 
 def random_question(rng):
     return rng.choice(["street\n", "history\n", "hint\n", f"try {random_move(rng)}"])
+
+
+def random_wager(rng, windows):
+    """Draws on few words, so that some are named twice, and often on none, to spare a wager."""
+    words = rng.sample(sum(windows[:2], ["FERN"]), rng.choice([0, 1, 1, 2]))
+    return f"wager {' '.join(words).lower()}\n"
+
+
+def windows_of(output):
+    return [window.upper().split() for window in WINDOW.findall(output)[:6]]
 
 
 def as_change(move):
@@ -88,20 +101,29 @@ def is_civil(change, originals, changes):
     return not any(new != old and new in UNPRINTABLE for old, new in zip(before, after))
 
 
-def check_briefing(reply, originals, changes):
+def differences(shown, word):
+    return sum(a != b for a, b in zip(shown, word))
+
+
+def nearest(word, shown_words):
+    shape = "".join("[AEIOU]" if letter in "AEIOU" else "[^AEIOU]" for letter in word)
+    sources = [shown for shown in shown_words if re.fullmatch(shape, shown)]
+    return min(sources, key=lambda shown: differences(shown, word))
+
+
+def check_briefing(reply, originals, changes, wagers):
     street = " ".join(originals)
     streets = [replay(street, changes[:turns]).split() for turns in range(len(changes) + 1)]
-    status, wants, rooms = reply.splitlines()[-3:]
+    status, wants, *reminder, rooms = reply.split("\n\n")[-1].splitlines()
+    assert reminder == ([f"Your wagers: {', '.join(wagers)}."] if wagers else [])
     hand = dict(re.findall(r"(\w+) \((.*?)\)", wants))
     points = sum(word in shown for word in hand for shown in streets)
     noun = "point" if points == 1 else "points"
     assert status == f"Round {len(changes) // 2 + 1} of 6. You have {points} {noun}."
 
     for word, standing in hand.items():
-        shape = "".join("[AEIOU]" if letter in "AEIOU" else "[^AEIOU]" for letter in word)
-        sources = [shown for shown in streets[-1] if re.fullmatch(shape, shown)]
-        nearest = min(sources, key=lambda shown: sum(a != b for a, b in zip(shown, word)))
-        assert standing == ("it's up!" if nearest == word else f"from {nearest}")
+        source = nearest(word, streets[-1])
+        assert standing == ("it's up!" if source == word else f"from {source}")
 
     spaces = ", ".join(f"{era.title()} {room(year, changes)}" for era, year in YEARS.items())
     warning = f" Watched: {' and '.join(watched(changes))}." if changes else ""
@@ -121,11 +143,90 @@ def check_history(reply, originals, changes):
         assert re.findall(r"\w[\w ]+\w", signs) == [replay(sign, so_far) for sign in originals]
 
 
-def check_reply(line, reply, originals, changes):
+class Bookmaker:
+    """Follows one duel's clues and wagers."""
+
+    def __init__(self, output, rival):
+        self.street = " ".join(SIGN.findall(output)[:6])
+        self.windows = windows_of(output)
+        self.rumors = sum(self.windows, [])
+        hands = re.findall(r"wanted (.*):", output)
+        self.my_words, self.her_words = (re.findall(r"[A-Z]+", hand) for hand in hands)
+        self.threshold = {"gentle": 60, "keen": 50}[rival]
+        self.mine, self.hers = {}, []  # Mine maps each word to the turn of its wager.
+        self.distances = []  # How far each rumor is, at the start and after each turn.
+        self.watch([])
+
+    def watch(self, changes):
+        shown = replay(self.street, changes).split()
+        distances = {word: differences(nearest(word, shown), word) for word in self.rumors}
+        self.distances.append(distances)
+
+    def progress(self):
+        pairs = zip(self.distances, self.distances[1:])
+        return [{word: old[word] - new[word] for word in self.rumors} for old, new in pairs]
+
+    def is_closed(self, word):
+        return any(distance[word] == 0 for distance in self.distances)
+
+    def take_my_wager(self, word, turn):
+        for applies, refusal in [
+            (word not in self.rumors, "Name one word from the shop windows."),
+            (word in self.my_words, f"{word} is one of your own words."),
+            (word in self.mine, f"You have already wagered on {word}."),
+            (word in self.rumors and self.is_closed(word), f"Too late: {word} has been on a sign."),
+            (len(self.mine) == 3, "You have made all 3 of your wagers."),
+            (turn in self.mine.values(), "You have already wagered this round."),
+        ]:
+            if applies:
+                return refusal
+        self.mine[word] = turn
+        return f"Your wager on {word} is sealed."
+
+    def suspicions(self):
+        odds = {-1: 1, 0: 3, 1: 24, 2: 72}
+        steps = self.progress()[0::2]
+        weights, total = dict.fromkeys(self.rumors, 0), 0
+        for shops in itertools.combinations(self.windows, 3):
+            for hand in itertools.product(*shops):
+                gains = [sum(step[word] for word in hand) for step in steps]
+                weight = math.prod(odds[max(-1, min(gain, 2))] for gain in gains)
+                total += weight
+                for word in hand:
+                    weights[word] += weight
+        return {word: 100 * weight // total for word, weight in weights.items()}
+
+    def take_her_wager(self, reply):
+        percents = self.suspicions()
+        for word, said in re.findall(r"(\w+) \((\d+)%", reply):
+            assert percents[word] == int(said)
+        for word in sorted(self.rumors, key=lambda word: -percents[word]):
+            if word not in self.her_words + self.hers and not self.is_closed(word):
+                if percents[word] >= self.threshold and len(self.hers) < 3:
+                    self.hers.append(word)
+                return
+
+    def clues(self):
+        lines = []
+        for number, step in enumerate(self.progress()[1::2], 1):
+            nearer = [word for word in self.rumors if step[word] > 0 and word not in self.my_words]
+            marked = [word + " (too late)" * self.is_closed(word) for word in nearer]
+            lines.append(f"Round {number}: {', '.join(marked) or 'nothing'}")
+        return lines or ["Dr. Quill has left no clues yet."]
+
+
+def check_reply(line, reply, originals, changes, book):
     """Checks the reply to one typed line, and returns the changes that it added to history."""
+    if line.startswith("wager"):
+        word = line.removeprefix("wager").strip().upper()
+        assert reply == book.take_my_wager(word, len(changes)) + "\n"
+        return []
+    if line == "clues\n":
+        assert reply.splitlines() == book.clues()
+        return []
     if line == "street\n":
         assert SIGN.findall(reply) == [replay(sign, changes) for sign in originals]
-        check_briefing(reply, originals, changes)
+        check_briefing(reply, originals, changes, book.mine)
         return []
     if line == "history\n":
         check_history(reply, originals, changes)
@@ -147,31 +248,33 @@ def check_reply(line, reply, originals, changes):
     played, hers = CHANGE.findall(reply)
     assert played == mine and not objections(hers, changes + [mine])
     assert is_civil(hers, originals, changes + [mine])
+    book.watch(changes + [mine])
+    book.take_her_wager(reply)
+    book.watch(changes + [mine, hers])
     if len(changes) + 2 < 12:
-        check_briefing(reply, originals, changes + [mine, hers])
+        check_briefing(reply, originals, changes + [mine, hers], book.mine)
     return [mine, hers]
 
 
-def check_dialogue(lines, output):
+def check_dialogue(lines, output, book):
     """Checks each reply, and returns just the opening and the rounds that were played."""
     story, *replies = output.split("Your move?\n")
     originals, changes = SIGN.findall(story), []
-    check_briefing(story, originals, changes)
+    check_briefing(story, originals, changes, book.mine)
     for line, reply in zip(lines, replies):
-        if added := check_reply(line, reply, originals, changes):
+        if added := check_reply(line, reply, originals, changes, book):
             changes += added
             story += reply
     return story
 
 
-def check_settlement(output, hands, scores):
+def check_settlement(output, hands, scores, wagers):
     *told, in_all, verdict = output.splitlines()[-4:]
-    wagers = [re.findall(r"(\w+) \(", line) for line in told]
     totals = []
     for who, name in enumerate(["You", "Dr. Quill"]):
         payoffs = [2 if word in hands[1 - who] else -2 for word in wagers[who]]
         listed = ", ".join(f"{word} ({payoff:+})" for word, payoff in zip(wagers[who], payoffs))
-        assert told[who] == (f"{name} wagered on {listed}." if listed else f"{name} made no wagers.")
+        assert told[who] == name + (f" wagered on {listed}." if listed else " made no wagers.")
         totals.append(scores[who] + sum(payoffs))
 
     mine, hers = totals
@@ -179,7 +282,7 @@ def check_settlement(output, hands, scores):
     assert ("You win" if mine > hers else "Quill wins" if hers > mine else "a draw") in verdict
 
 
-def referee(output):
+def referee(output, book):
     """Checks one duel, and returns what each traveler's words earned."""
     changes = CHANGE.findall(output)
     assert [change[0] for change in changes] == ["You", "Dr. Quill"] * 6
@@ -201,7 +304,7 @@ def referee(output):
     reminders = re.findall(r"^You want (.*)", output, re.M)
     assert [re.findall(r"(\w+) \(", line) for line in reminders] == [hands[0]] * 6
 
-    check_settlement(output, hands, scores)
+    check_settlement(output, hands, scores, [book.mine, book.hers])
     return scores
 
 
@@ -219,9 +322,10 @@ def follow_hints(command):
     return lines, "".join(printed)
 
 
-def judge(lines, output):
+def judge(lines, output, rival):
+    book = Bookmaker(output, rival)
     try:
-        return referee(check_dialogue(lines, output))
+        return referee(check_dialogue(lines, output, book), book)
     except AssertionError:
         print(output)
         raise
@@ -230,12 +334,15 @@ def judge(lines, output):
 results = []
 for seed in range(40):
     rng = random.Random(seed)
+    rival = ["gentle", "keen"][seed % 2]
+    command = [os.environ["PROGRAM"], "--seed", str(seed), "--rival", rival]
+    windows = windows_of(subprocess.check_output(command, input="", text=True))
     moves = [random_move(rng) for _ in range(500)]
-    lines = [line for move in moves for line in (random_question(rng), move)]
-    command = [os.environ["PROGRAM"], "--seed", str(seed), "--rival", ["gentle", "keen"][seed % 2]]
+    turns = [(random_question(rng), move) for move in moves]
+    lines = [line for turn in turns for line in ("clues\n", random_wager(rng, windows), *turn)]
     output = subprocess.check_output(command, input="".join(lines), text=True)
-    results.append(judge(lines, output))
-    judge(*follow_hints(command))
+    results.append(judge(lines, output, rival))
+    judge(*follow_hints(command), rival)
 
 # The computer's search should nearly always beat random play.
 assert sum(hers > mine for mine, hers in results) >= 36, results

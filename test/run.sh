@@ -15,6 +15,13 @@ grep -q 'You slip home' out
 [ "$(grep -c 'Begin with an era' out)" = 2 ]
 grep -q 'MIND THE BERN' out
 
+# Wagers on bytes that aren't text, and on five million words.
+{
+  printf 'wager \377\033[2J\nwager '
+  yes x | head -c 10000000 | tr '\n' ' '
+} | "$PROGRAM" --seed 1 > out
+[ "$(grep -cx 'Name one word from the shop windows.' out)" = 2 ]
+
 # A folder can't be read. That's an error, and not the same as quitting.
 status=0
 "$PROGRAM" < . > out 2> error || status=$?
