@@ -6,7 +6,7 @@ import ./narration
 import ./rules
 import ./search { Temper }
 import ./timeline { Move, Traveler }
-import ./wagers
+import ./wagers { Wager }
 
 fn briefing(game: Game) -> Text {
   narration.briefing(
@@ -18,21 +18,18 @@ fn briefing(game: Game) -> Text {
   )
 }
 
-fn rival_wager(edit game: Game, rival: Temper) {
-  word = wagers.choose(
-    game.street,
-    game.history,
-    game.targets(:computer),
-    game.wagers(:computer),
-    rival,
-  ) else return
-  game.wager(word) catch _ { panic("a chosen wager is allowed") }
-}
-
 // The computer says what it suspects, may wager in silence, and then plays.
 fn rival_turn(edit game: Game, rival: Temper) -> Text {
+  proved require game.next_traveler() == :computer
+  claim game.next_traveler() == :human and game.street == (old game).street
+  claim every traveler: Traveler { game.targets(traveler) == (old game).targets(traveler) }
+  claim game.wagers(:human) == (old game).wagers(:human)
+  claim game.history.moves
+    == (old game).history.moves
+      + [search.best_move(game.street, (old game).history, game.targets(:computer), rival)]
+
   suspicions = narration.suspicions(game.street, game.history)
-  rival_wager(edit game, rival)
+  game.let_computer_wager(rival)
   game.play(game.suggest(rival)) catch _ { panic("a suggested move is allowed") }
   "{suspicions}\n{narration.last_turn(game.street, game.history)}"
 }
@@ -59,6 +56,19 @@ pub fn answer(edit game: Game, order: Command, rival: Temper) -> Text uses nothi
   claim if order is :play(move) | :preview(move)
       and rules.refusal((old game).history, move) is some(reason) {
     result == narration.refusal(reason)
+  }
+
+  // An allowed wager is added to the player's. A refused one is told why, and changes nothing.
+  claim if order is :wager(word) {
+    made = (old game).wagers(:human)
+    match wagers.refusal(word, game.street, game.history, game.targets(:human), made) {
+      some(reason) => result == narration.wager_refusal(word, reason) and identical(game, old game)
+      none => result == narration.wager_sealed(word)
+        and game.wagers(:human) == made + [Wager { word, round: game.history.round() }]
+        and game.wagers(:computer) == (old game).wagers(:computer)
+    }
+  } else {
+    game.wagers(:human) == (old game).wagers(:human)
   }
 
   // Neither the computer's move nor a hint turns a word on the street into an unprintable one.

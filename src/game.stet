@@ -4,7 +4,7 @@ import ./rules
 import ./search { Temper }
 import ./street { Street, is_up, targets_each }
 import ./timeline { Move, Timeline, Traveler, total_turns, traveler_on }
-import ./wagers { Wager, stake }
+import ./wagers { Wager, has_been_up, stake }
 
 pub const last_turn_points = 3
 
@@ -31,6 +31,33 @@ pub type Game {
 
   // No change is ever lost or rewritten.
   claim every method { (old @history.moves).is_prefix_of(@history.moves) }
+
+  claim is_within_allowance(@human_wagers) and is_within_allowance(@computer_wagers)
+
+  // A wager is final.
+  claim every method {
+    (old @human_wagers).is_prefix_of(@human_wagers)
+      and (old @computer_wagers).is_prefix_of(@computer_wagers)
+  }
+
+  // A new wager belongs to this round, and is on a word that has never been on a sign.
+  claim every method {
+    adds_only_timely(old @human_wagers, @human_wagers, @street, @history.moves)
+      and adds_only_timely(old @computer_wagers, @computer_wagers, @street, @history.moves)
+  }
+
+// Three a game, one a round and one on a word.
+spec fn is_within_allowance(made: [Wager]) -> Bool {
+  made.size <= 3 and every at, wager in made {
+    every earlier in made[..at] { earlier.round != wager.round and earlier.word != wager.word }
+  }
+}
+
+spec fn adds_only_timely(before: [Wager], after: [Wager], street: Street, moves: [Move]) -> Bool {
+  every at in before.size..after.size {
+    after[at].round == moves.size / 2 + 1 and not has_been_up(after[at].word, street, moves)
+  }
+}
 
 spec fn is_fair_hand(hand: [Text], street: Street) -> Bool {
   hand.size == 3 and every word in hand {
@@ -96,6 +123,8 @@ pub fn Game.targets(self, traveler: Traveler) -> [Text] {
 
 // In the order that they were made.
 pub fn Game.wagers(self, traveler: Traveler) -> [Wager] {
+  claim result == if traveler == :human { @human_wagers } else { @computer_wagers }
+
   match traveler {
     :human => @human_wagers
     :computer => @computer_wagers
@@ -117,6 +146,7 @@ pub fn Game.play(edit self, move: Move) {
   claim if succeeds { @next_traveler() != (old self).next_traveler() }
   claim if fails { identical(self, old self) }
   claim if rules.refusal(old @history, move) is some(reason) { fails reason }
+  claim @human_wagers == old @human_wagers and @computer_wagers == old @computer_wagers
 
   if rules.refusal(@history, move) is some(reason) { fail reason }
   @history.add(move)
@@ -132,6 +162,20 @@ pub fn Game.wager(edit self, word: Str) {
 
   edit made = if traveler == :human { @human_wagers } else { @computer_wagers }
   made.push(Wager { word, round: @history.round() })
+}
+
+// The computer wagers if it's sure enough, from just what it knows.
+pub fn Game.let_computer_wager(edit self, temper: Temper) {
+  proved require @next_traveler() == :computer
+  claim identical(self, Game { ..old self, computer_wagers: @computer_wagers })
+  claim match wagers.choose(@street, @history, @computer_targets, old @computer_wagers, temper) {
+    some(word) =>
+      @computer_wagers == old @computer_wagers + [Wager { word, round: @history.round() }]
+    none => @computer_wagers == old @computer_wagers
+  }
+
+  word = wagers.choose(@street, @history, @computer_targets, @computer_wagers, temper) else return
+  @wager(word) catch _ { panic("a chosen wager is allowed") }
 }
 
 // A word earns 1 point for each turn that ends with it on the street, and 3 for the twelfth.

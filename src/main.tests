@@ -1,6 +1,5 @@
 // These tests run the real main on a simulated machine.
 import server/scenarios { becomes_true, run_command, start_command }
-import ./wagers
 
 fn with_game(scene: fn()) { scenarios.run(main, autostart: false, scene) }
 
@@ -28,11 +27,7 @@ test "a whole game prints the street each turn, and ends by revealing both hands
     move = game.suggest(:keen)
     input += "{command.line_for(move)}\n"
     game.play(move)
-    (hand, made) = (game.targets(:computer), game.wagers(:computer))
-    if wagers.choose(game.street, game.history, hand, made, rival) is some(word) {
-      game.wager(word)
-    }
-
+    game.let_computer_wager(rival)
     game.play(game.suggest(rival))
   }
 

@@ -10,6 +10,7 @@ pub const stake = 2
 
 pub data Wager { word: Text, round: Int }
 
+// If several apply, the first is given.
 pub type Refusal = not_in_windows | own_word | same_word | closed | none_left | same_round
 
 // Whether any turn so far has ended with the word on a sign.
@@ -27,6 +28,25 @@ pub fn is_closed(word: Str, street: Street, history: Timeline) -> Bool {
   false
 }
 
+// Whether a wager on `word` breaks the rule that this reason names.
+spec fn breaks(
+  word: Str,
+  street: Street,
+  history: Timeline,
+  own_targets: [Text],
+  made: [Wager],
+  rule: Refusal,
+) -> Bool {
+  match rule {
+    :not_in_windows => not street.shops.any(shop => shop.rumors.has(word))
+    :own_word => own_targets.has(word)
+    :same_word => made.any(wager => wager.word == word)
+    :closed => has_been_up(word, street, history.moves)
+    :none_left => made.size >= 3
+    :same_round => made.any(wager => wager.round == history.moves.size / 2 + 1)
+  }
+}
+
 // Why a traveler, who has these words and has made these wagers, may not wager on `word` now.
 pub fn refusal(
   word: Str,
@@ -35,6 +55,14 @@ pub fn refusal(
   own_targets: [Text],
   made: [Wager],
 ) -> Refusal? {
+  // A wager is refused just when it breaks a rule, and is given the first such rule.
+  claim match result {
+    some(first) => breaks(word, street, history, own_targets, made, first) and every rule: Refusal {
+      if breaks(word, street, history, own_targets, made, rule) { Int(first) <= Int(rule) }
+    }
+    none => every rule: Refusal { not breaks(word, street, history, own_targets, made, rule) }
+  }
+
   if not street.rumors().has(word) { return :not_in_windows }
   if own_targets.has(word) { return :own_word }
   if made.any(wager => wager.word == word) { return :same_word }
