@@ -81,6 +81,8 @@ pub fn choose(
   made: [Wager],
   temper: Temper,
 ) -> Text? uses nothing {
+  claim if result is some(word) { refusal(word, street, history, own_targets, made) is none }
+
   likeliest = try guess.suspects(:human, street, history)
     .filter(suspect => refusal(suspect.word, street, history, own_targets, made) is none)
     .max_by(suspect => suspect.percent)
