@@ -4,6 +4,7 @@ A word duel between time travelers, for the terminal. You and the computer, Dr. 
 want three of the words in the shop windows to appear on the signs. You take turns to visit an era
 and leave one spelling change. All the changes then replay from oldest to newest, so an early one
 can feed or cancel a later one. She guesses your words from your changes, and tries to spoil them.
+You can each wager on the other's words, so it pays to read her, and to bluff.
 
     stet build
     tmp/main                          # a new street
@@ -21,11 +22,14 @@ On that street, `tudor O to A before S` turns the first three shops into:
 |-|-|
 | `tudor O to A` | leave a change in the `roman`, `norman`, `tudor` or `victorian` era. To narrow it, add `before T`, `after T`, `at start` or `at end`. `t o a` is short for it |
 | `try tudor O to A` | see what a change would do, unseen by Dr. Quill |
+| `wager FAWN` | bet that she wants FAWN, and still take your turn |
+| `clues` | see which words each change of hers brought nearer |
 | `history` | see what every change did, and how each era spells the signs |
 | `street`, `hint`, `help`, `quit` | see the street again, ask for a move, read the rules or stop |
 
 - There are six rounds, and you go first. After every turn, yours or hers, each secret word that's
-  on a sign earns its owner 1 point. After the last turn it earns 3. The higher score wins.
+  on a sign earns its owner 1 point. After the last turn it earns 3. Then the wagers are settled,
+  and the higher total wins.
 - A hand's three words come from three differently spelled words of the original signs, each two
   letters from the word that's wanted. You and Dr. Quill may still need the same word of a sign.
 - A vowel becomes a vowel, and a consonant a consonant. Y is a consonant.
@@ -36,6 +40,24 @@ On that street, `tudor O to A before S` turns the first three shops into:
   It's a fixed list, in src/manners.stet, so other rude words can still appear. It binds only her
   and the hint: your own moves may spell anything, and she may leave that standing. Only whole words
   on the modern street count, and not the older spellings in `history`.
+
+## Wagers and clues
+A wager is a sealed bet that the other traveler wants a word in the windows. At the end it earns 2
+points if it's right, and costs 2 if it's wrong, so a total may be negative. Your running score
+leaves wagers out.
+- Each traveler gets one a round and three a game, but never two on one word, or one on a word of
+  their own. A wager doesn't use your turn, and can't be withdrawn.
+- A word is closed to new wagers for good once any turn, yours or hers, has ended with it on a sign.
+  Showing in a `try`, or in an older era's spelling, doesn't close it.
+- Dr. Quill may wager after each change of yours, and before hers. Of the words that she may wager
+  on, she takes the one that she suspects most, if that's at least 60% when she's gentle, or 50%
+  when she's keen. She says nothing of it until the end, and `quit` reveals nothing.
+
+`clues` costs nothing. For each change of hers, it lists the window words, other than yours, that
+were fewer letters from the signs just after it than just before. A word that's closed is marked:
+
+    Round 1: FAWN, SEAL (too late)
+    Round 2: nothing
 
 ## What's proved, and what's tested
 These are proved, for calls that return. Each says where its proof stops.
@@ -48,17 +70,25 @@ These are proved, for calls that return. Each says where its proof stops.
   differ, that a hand comes from three shops, that each word can be made in two changes, and that
   the windows and your own hand don't give hers away.
 - **She can't peek.** What Dr. Quill says that she suspects, and the move that she makes, depend on
-  nothing but the street, the changes so far, her own words and her temper. A change of hers leaves
+  nothing but the street, the changes so far, her own words and her temper. Her wager depends on
+  just those and her earlier wagers, so never on your words or wagers. A change of hers leaves
   her guess at your words as it was, though it can alter what your later changes do to the signs,
   and so what they tell her. It's only tested that she reads your changes sensibly, and that this
-  guess is the one that she speaks and plays by.
+  guess is the one that she speaks, wagers and plays by.
 - **Nor can you.** Until the game is over, no reply to a command depends on her words, except
-  through the moves that she makes. That includes `hint`, `try`, `quit`, a refusal and your running
-  score. It leaves out the title, whose seed would deal both hands again in another run.
+  through the moves that she makes. So none says whether a wager of yours is right, and none depends
+  on her wagers either. That includes `wager`, `clues`, `hint`, `try`, `quit`, a refusal and your
+  running score. It leaves out the title, whose seed would deal both hands again in another run.
+- **Wagers.** No wager is ever withdrawn or altered. Nobody makes one on a word that a turn has left
+  on a sign, or more than three a game, one a round or one on a word. Yours is recorded unless it
+  breaks a rule above, and otherwise changes nothing and gets the first reason that applies.
+  Whatever anyone has wagered, her moves, `hint`, `try`, `history` and `clues` are the same. When
+  she wagers, and which word she picks, is only tested.
 - **Hints.** Given the same street, words and changes, the hint is the same whichever `--rival` you
   chose.
 - **Turns.** You go first. An allowed move adds just that change and then one of hers, which the
-  rules allow too. A refused move, or any other command, changes nothing. No change is ever lost.
+  rules allow too. A wager keeps your turn. A refused move, or any other command, changes nothing.
+  No change is ever lost.
 - **Refusals.** A move is refused just when it turns a letter into itself, mixes a vowel with a
   consonant, changes or makes one of the last change's two letters, or visits an era that has three
   changes. Whether you play it or `try` it, the reason is a rule that it really breaks. Putting that
@@ -69,10 +99,11 @@ These are proved, for calls that return. Each says where its proof stops.
   but that stock, and that she and the hint choose the best of the moves that are left.
 - **The end.** The game is over after twelve turns, and until then there's an allowed move. That her
   search always finds one is only tested.
-- **The score.** Each word's points, each traveler's total and who leads are as the rules above
-  say. Printing them is only tested.
+- **The score.** Each word's points, each traveler's total with and without wagers, and who wins are
+  as the rules above say. Printing them is only tested.
 
 These are only tested too: how well she plays, that `--rival keen` is more spiteful than `gentle`,
-that a hint helps, reading commands and options, the wording of every reply, the exit codes, and
-that nothing panics. test/duels.py plays 40 whole games against the built program, asking questions
-between the moves, and works out every street, score and refusal for itself.
+that a hint helps, which words `clues` lists, reading commands and options, the wording of every
+reply, the exit codes, and that nothing panics. test/duels.py plays 40 whole games against the built
+program, asking questions and wagering between the moves, and works out every street, score,
+refusal, clue and wager for itself.
