@@ -1,6 +1,15 @@
 # Notes
 
 ## Open questions
+Two kinds of `--sign` have the form that the owner asked for, but would break a rule that must
+always hold. The rules were kept, so each is a bad option.
+- **May my sign have a word from the shop windows?** No. A secret word there would be up from the
+  start (rule 7), and the hands can't be dealt again (rule 15). All 18 are refused alike, since
+  refusing just the six secret ones would tell me the computer's (rule 8).
+- **May my sign have an unprintable word?** No, since no original sign may (rule 9). That turns away
+  a few real names that are on the list. If rule 9 is only meant for the game's own signs, this
+  refusal can go.
+
 SPEC.md is a brief. These are the answers chosen where it's silent.
 - **Which of two changes in one era replays first?** The one that was left first.
 - **What may a change do?** It turns one letter into another: everywhere, before or after a given
@@ -15,7 +24,8 @@ SPEC.md is a brief. These are the answers chosen where it's silent.
   has the scoring.
 
 ## Rules that must always hold
-1. Every sign is exactly its original text, passed through all the changes in era order.
+1. Every sign, mine included, is exactly its original text, passed through all the changes in era
+   order.
 2. A change rewrites every letter that it describes, and touches nothing else.
 3. Nobody's secret words change once the game has begun.
 4. The computer never peeks: it infers my words only from the changes that I've made. Its wagers,
@@ -35,11 +45,17 @@ SPEC.md is a brief. These are the answers chosen where it's silent.
 13. Wagers are sealed. Until the end, nothing that I'm told depends on the computer's wagers, or on
     whether mine are right, and quitting reveals neither.
 14. No wager alters the computer's changes, its spoken suspicions, a hint, `try` or `history`.
+15. A game with my sign has the same six shops, windows and secret words that its seed gives without
+    one.
 
 ## Other rules
 - The travelers never want the same word, though they may fight over the same sign.
 - If either hand would need the same word of the signs twice, both are dealt again, from the same
   street and rumors. Any other seed keeps its first deal.
+- My sign may have any number of spaces around and between its words, but no tab or other blank.
+- My sign may be just one letter from a secret word, or hold a window word inside a longer one.
+- Without `--seed`, the game picks a seed whose windows have no word of my sign, so a sign is never
+  refused by chance.
 - A word that's on two signs scores once, and a word keeps its points after it's spoiled.
 - A change that alters no sign is allowed. It serves as a pass, a bluff or a trap.
 - The computer judges each change of mine by the street just before and just after it, so its
