@@ -16,11 +16,12 @@ fn shop_front(shop: Shop, history: Timeline) -> [Text; 4] {
   sign = shop.sign(history)
   previous = shop.sign(history.before_last_turn())
   marks = List.filled_by(sign.size, at => if sign[at] == previous[at] { "-" } else { "^" }).join("")
+  window = if shop.rumors.is_empty() { "" } else { " {shop.rumors.join("  ").lower_ascii()} " }
   [
     ".{centered(" {shop.trade} ", "=")}.",
     "|{centered(sign.utf8_lossy(), " ")}|",
     "|{centered(marks, "-")}|",
-    "|{centered(" {shop.rumors.join("  ").lower_ascii()} ", "_")}|",
+    "|{centered(window, "_")}|",
   ]
 }
 

@@ -1,5 +1,6 @@
 // One duel: the secret words, the turns, the wagers and the score.
 import random
+import ./own_sign { OwnSign }
 import ./rules
 import ./search { Temper }
 import ./street { Street, is_up, targets_each }
@@ -65,9 +66,20 @@ spec fn is_fair_hand(hand: [Text], street: Street) -> Bool {
   }
 }
 
+// The player's shop is added after the deal, so that it has no say in it.
+pub fn Game.new(seed: u32, sign: OwnSign? = none) -> Game {
+  claim if succeeds {
+    result.history.moves.is_empty() and result.next_traveler() == :human
+  }
+
+  game = dealt(seed)
+  chosen = sign else return game
+  Game { ..game, street: game.street.with_own_shop(chosen) }
+}
+
 // Each traveler gets rumors from different shops. The two may want the same shop's sign, but never
 // the same word.
-pub fn Game.new(seed: u32) -> Game {
+fn dealt(seed: u32) -> Game {
   claim result.history.moves.is_empty() and result.next_traveler() == :human
 
   var rng = random.new(seed)

@@ -137,3 +137,34 @@ test "a hand stands if a word has another source, or only the opponent needs the
   expect Game.new(984).targets(:human) == ["ARK", "BEE", "BOG"]
   expect Game.new(984).targets(:computer) == ["DEN", "INK", "YARN"]
 }
+
+fn check_deal_with_sign(seed: u32, typed: Str) {
+  (plain, mine) = (Game.new(seed), Game.new(seed, own_sign.parse(typed)))
+  expect mine.street.shops.size == 7 and mine.street.shops[..6] == plain.street.shops
+  expect Traveler.all.all(traveler => mine.targets(traveler) == plain.targets(traveler))
+}
+
+test "my sign alters none of a seed's shops, windows or words" (seed: u32) {
+  check_deal_with_sign(seed, "Anna and Joe")
+}
+
+test "my sign doesn't save a hand from being dealt again" {
+  // The first deal has a hand with both ARK and INK, and END would be a second source for INK.
+  check_deal_with_sign(each(544, 787, 202, 221, 1086), "Book End")
+}
+
+test "my sign may have no word from the windows, whoever wants it" (seed: u32) {
+  for word in Game.new(seed).street.rumors() {
+    expect Game.new(seed, own_sign.parse("the {word}")) fails street.HeadStart { rumor: word }
+    check_deal_with_sign(seed, "{word}ery")
+  }
+}
+
+test "a word made on my sign scores for whoever wants it, and closes to wagers" {
+  (owner, word) = each((Traveler.human, "CAKE"), (Traveler.computer, "LARD"))
+  var game = Game.new(12, own_sign.parse("Q{word[1..]}"))
+  game.play(visit(:tudor, 'Q', word[0]))
+  game.play(other_idle(:tudor))
+  expect (game.score(owner), game.score(owner.opponent())) == (2, 0)
+  expect wagers.is_closed(word, game.street, game.history)
+}

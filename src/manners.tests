@@ -1,4 +1,5 @@
-import ./helpers { timeline_of, visit }
+import ./helpers { small_street, timeline_of, visit }
+import ./own_sign
 import ./street { Shop }
 import ./timeline { Era }
 
@@ -48,4 +49,10 @@ test "the player's word may stand, but not be copied, moved or turned into anoth
   // The one word goes just as the other comes.
   swap = [visit(:tudor, 'F', 'T', :at_start), visit(:tudor, 'B', 'T', :at_end)]
   expect not permits_on(["FIT TIF"], swap, visit(:roman, 'F', 'B'))
+}
+
+test "the player's own sign is kept printable too" {
+  move = visit(:tudor, 'K', 'T')
+  expect permits(small_street(), Timeline.new(), move)
+  expect not permits(small_street().with_own_shop(own_sign.parse("Kit")), Timeline.new(), move)
 }

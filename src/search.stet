@@ -77,7 +77,7 @@ fn pass(street: Street, history: Timeline) -> Move {
     }
   }
 
-  panic("of the 24 letters that aren't watched, a street's 18 words can't start with them all")
+  panic("of the 24 letters that aren't watched, 21 words at most can't start with them all")
 }
 
 pub fn best_move(street: Street, history: Timeline, own_targets: [Text], temper: Temper) -> Move

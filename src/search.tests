@@ -1,5 +1,6 @@
 import ./game { Game }
 import ./helpers { idle, other_idle, small_street, timeline_of, visit }
+import ./own_sign
 import ./street { Shop }
 
 // The signs after the search has answered these moves.
@@ -110,7 +111,7 @@ test "it passes when every change to a letter would be unprintable" {
 }
 
 test "on any street, there's a pass until the game is over" (seed: u32, moves: List<Move>) {
-  street = Game.new(seed).street
+  street = Game.new(seed, each(none, own_sign.parse("Eve Ivo Una"))).street
   var history = Timeline.new()
   for move in moves {
     if not rules.allows(history, move) { continue }

@@ -1,6 +1,7 @@
 // The modern street, which both travelers can see.
 import random
 import ./manners { unprintable }
+import ./own_sign { OwnSign }
 import ./timeline { Move, Timeline, through_history }
 import ./words
 
@@ -35,7 +36,7 @@ const trades: List<(Text, Text)> = [
   ("tailor", "FINE SILK TIES"),
 ]
 
-// Every street's signs and rumors come from these two lists, so none starts out unprintable.
+// A generated street's signs and rumors come from these two lists, so none starts out unprintable.
 claim trades.all(((_, sign)) => sign.bytes.split(' ').all(word => not unprintable.has(word)))
 claim words.lexicon.all(word => not unprintable.has(word.bytes))
 
@@ -90,6 +91,20 @@ pub spec fn Street.gives_no_head_start(self) -> Bool {
   every shop in @shops {
     every rumor in shop.rumors { not is_up(rumor, self, []) }
   }
+}
+
+// The first rumor that this sign would show from the start.
+pub fn Street.rumor_on(self, sign: OwnSign) -> Text? {
+  @rumors().first_where(rumor => words.shows(sign.text, rumor))
+}
+
+pub data HeadStart { rumor: Text }
+
+// Adds the player's shop after the others. Its sign may show no rumor at all, since refusing just
+// the secret ones would give them away.
+pub fn Street.with_own_shop(self, sign: OwnSign) -> Street {
+  if @rumor_on(sign) is some(rumor) { fail HeadStart { rumor } }
+  Street { shops: @shops + [Shop { trade: "your shop", original: sign.text, rumors: [] }] }
 }
 
 pub fn Street.generate(edit rng: random.Rng) -> Street {
