@@ -5,7 +5,9 @@ import ./command
 import ./dialogue
 import ./game { Game }
 import ./narration
+import ./own_sign { OwnSign }
 import ./search { Temper }
+import ./street { HeadStart }
 
 // A seed that's picked for the player is short enough to pass on to a friend.
 const fresh_seeds = 1_000_000
@@ -14,22 +16,23 @@ const fresh_seeds = 1_000_000
 data Options {
   seed: u32?,               // play the street and the secret words that have this number
   rival: Temper = :gentle,  // how hard Dr. Quill tries to spoil your words
+  sign: Text?,              // add a shop of your own, with one to three words on its sign
 }
 
 Options is cli.Cli { rival as "--rival" }
 
 // The words are dealt once, and only `dialogue.answer`, which is proved to keep secrets, may look
 // at the words and the wagers, play a move or make a wager.
-claim before Game.new(_) { Game.new never called }
+claim before Game.new(_, _) { Game.new never called }
 claim never uses Game.targets except [dialogue.answer]
 claim never uses Game.wagers except [dialogue.answer]
 claim never uses Game.play except [dialogue.answer]
 claim never uses Game.wager except [dialogue.answer]
 
-fn duel(seed: u32, rival: Temper) {
+fn duel(seed: u32, sign: OwnSign?, rival: Temper) {
   claim before dialogue.answer(_, _, temper) { temper == rival }
 
-  var game = Game.new(seed), input = io.stdin()
+  var game = Game.new(seed, sign), input = io.stdin()
   Console.print("MIND THE FERN (seed {seed})\n\n{narration.help}")
   Console.print(dialogue.answer(edit game, :street, rival))
   while not game.is_over() {
@@ -45,9 +48,22 @@ fn duel(seed: u32, rival: Temper) {
   }
 }
 
+fn refuse_sign(why: LogLine) -> u8 { cli.report(cli.invalid("fern", "--sign {why}")) }
+
 fn main() -> u8 {
   options = cli.read<Options>("fern") catch e { return cli.report(e) }
+  sign = options.sign.map(typed => own_sign.parse(typed)) catch flaw {
+    return refuse_sign(flaw.message)
+  }
+
   seed = options.seed else u32(Random.below(fresh_seeds))
-  duel(seed, options.rival) catch e { return io.report(1, "fern: {e}") }
+  duel(seed, sign, options.rival) catch e {
+    return match e {
+      HeadStart(clash) =>
+        refuse_sign("can't have {clash.rumor}, which is in a shop window with this seed")
+      io.Error(reason) => io.report(1, "fern: {reason}")
+    }
+  }
+
   0
 }
