@@ -77,6 +77,13 @@ pub fn Game.new(seed: u32, sign: OwnSign? = none) -> Game {
   Game { ..game, street: game.street.with_own_shop(chosen) }
 }
 
+// Whether this seed's street takes the sign. No words are dealt to find out.
+pub fn seed_suits(seed: u32, sign: OwnSign?) -> Bool {
+  chosen = sign else return true
+  var rng = random.new(seed)
+  Street.generate(edit rng).rumor_on(chosen) is none
+}
+
 // Each traveler gets rumors from different shops. The two may want the same shop's sign, but never
 // the same word.
 fn dealt(seed: u32) -> Game {

@@ -168,3 +168,14 @@ test "a word made on my sign scores for whoever wants it, and closes to wagers" 
   expect (game.score(owner), game.score(owner.opponent())) == (2, 0)
   expect wagers.is_closed(word, game.street, game.history)
 }
+
+// So the search for a fresh seed soon ends.
+test "even the three commonest rumors leave a sign at least one seed in ten" {
+  var counts = Map<Text, Int>()
+  for seed in 0..600 {
+    for rumor in Game.new(u32(seed)).street.rumors() { counts.increment(rumor) }
+  }
+
+  most_ruled_out = counts.values().sorted().last_items(3).sum()
+  expect 600 - most_ruled_out >= 60
+}

@@ -3,7 +3,7 @@ import cli
 import io
 import ./command
 import ./dialogue
-import ./game { Game }
+import ./game { Game, seed_suits }
 import ./narration
 import ./own_sign { OwnSign }
 import ./search { Temper }
@@ -48,6 +48,14 @@ fn duel(seed: u32, sign: OwnSign?, rival: Temper) {
   }
 }
 
+// A sign isn't refused by chance. Whatever its three words, many streets have none in a window.
+fn fresh_seed(sign: OwnSign?) -> u32 {
+  loop {
+    seed = u32(Random.below(fresh_seeds))
+    if seed_suits(seed, sign) { return seed }
+  }
+}
+
 fn refuse_sign(why: LogLine) -> u8 { cli.report(cli.invalid("fern", "--sign {why}")) }
 
 fn main() -> u8 {
@@ -56,7 +64,7 @@ fn main() -> u8 {
     return refuse_sign(flaw.message)
   }
 
-  seed = options.seed else u32(Random.below(fresh_seeds))
+  seed = options.seed else fresh_seed(sign)
   duel(seed, sign, options.rival) catch e {
     return match e {
       HeadStart(clash) =>

@@ -546,3 +546,17 @@ test "a sign that can't be used is a bad option, and is told why" with scenarios
 test "--help lists --sign" with scenarios {
   with_game(() => { expect transcript("", "--help").contains("\n  --sign ") })
 }
+
+test "without --seed, my sign gets a street that takes it, and that the title brings back"
+    with scenarios {
+  // Each of these words is often in the florist's window.
+  option = "--sign 'Barn Fawn Wink'"
+  with_game(() => {
+    for _ in 0..30 {
+      output = transcript("", option)
+      seed = output.lines()[0].trim_prefix("MIND THE FERN (seed ").trim_suffix(")")
+      expect output.contains("|    BARN FAWN WINK    |")
+      expect transcript("", "{option} --seed {seed}") == output
+    }
+  })
+}
