@@ -12,7 +12,7 @@ import re
 import subprocess
 
 YEARS = {"roman": "120", "norman": "1086", "tudor": "1540", "victorian": "1870"}
-SIGN = re.compile(r"\| +([A-Z][A-Z ]+[A-Z]) +\|")
+SIGN = re.compile(r"\| +([A-Z]+(?: [A-Z]+)*) +\|")
 WINDOW = re.compile(r"\|_+ ([a-z ]+) _+\|")
 CHANGE = re.compile(
     r"(You|Dr\. Quill) visited the \w+ era, in (\d+)\..*\n"
@@ -43,6 +43,20 @@ def random_wager(rng, windows):
     """Draws on few words, so that some are named twice, and often on none, to spare a wager."""
     words = rng.sample(sum(windows[:2], ["FERN"]), rng.choice([0, 1, 1, 2]))
     return f"wager {' '.join(words).lower()}\n"
+
+
+def random_sign(rng, windows):
+    """Most of its words are a letter from a rumor, so that the duel is fought on it."""
+    rumors = sum(windows, [])
+    edits = itertools.product(rumors, range(3), "AEIOUBDLMRST")
+    near_misses = [rumor[:at] + letter + rumor[at + 1 :] for rumor, at, letter in edits]
+    usable = [word for word in near_misses if word not in rumors + UNPRINTABLE]
+    first = rng.choice(["A", "ALEXANDRIA", *rng.sample(usable, 2)])
+    return " ".join([first, *rng.sample(usable, rng.randrange(3))])
+
+
+def originals_of(output):
+    return SIGN.findall(output.partition("Round 1 of 6")[0])
 
 
 def windows_of(output):
@@ -140,14 +154,14 @@ def check_history(reply, originals, changes):
         assert told == [(who, *what) for who, when, *what in changes if when == year]
 
         so_far = [change for change in changes if int(change[1]) <= int(year)]
-        assert re.findall(r"\w[\w ]+\w", signs) == [replay(sign, so_far) for sign in originals]
+        assert re.findall(r"\w+(?: \w+)*", signs) == [replay(sign, so_far) for sign in originals]
 
 
 class Bookmaker:
     """Follows one duel's clues and wagers."""
 
     def __init__(self, output, rival):
-        self.street = " ".join(SIGN.findall(output)[:6])
+        self.street = " ".join(originals_of(output))
         self.windows = windows_of(output)
         self.rumors = sum(self.windows, [])
         hands = re.findall(r"wanted (.*):", output)
@@ -287,9 +301,9 @@ def referee(output, book):
     changes = CHANGE.findall(output)
     assert [change[0] for change in changes] == ["You", "Dr. Quill"] * 6
 
-    signs = SIGN.findall(output)
-    streets = [[replay(sign, changes[:turns]) for sign in signs[:6]] for turns in range(13)]
-    assert len(signs) == 6 * 13 and signs == sum(streets, [])
+    originals = originals_of(output)
+    streets = [[replay(sign, changes[:turns]) for sign in originals] for turns in range(13)]
+    assert SIGN.findall(output) == sum(streets, [])
 
     hands, scores = [], []
     for hand, score in re.findall(r"wanted (.*): (\d+) point", output):
@@ -322,27 +336,39 @@ def follow_hints(command):
     return lines, "".join(printed)
 
 
-def judge(lines, output, rival):
+def judge(lines, output, rival, originals):
     book = Bookmaker(output, rival)
     try:
+        assert originals_of(output) == originals
         return referee(check_dialogue(lines, output, book), book)
     except AssertionError:
         print(output)
         raise
 
 
-results = []
-for seed in range(40):
+def play(seed, has_own_sign):
+    """Plays a street at random and then by the hints, and returns the first duel's scores."""
     rng = random.Random(seed)
     rival = ["gentle", "keen"][seed % 2]
     command = [os.environ["PROGRAM"], "--seed", str(seed), "--rival", rival]
-    windows = windows_of(subprocess.check_output(command, input="", text=True))
+    opening = subprocess.check_output(command, input="", text=True)
+    originals, windows = originals_of(opening), windows_of(opening)
+    assert len(originals) == 6
+    if has_own_sign:
+        originals.append(random_sign(rng, windows))
+        command += ["--sign", originals[-1].title()]
+
     moves = [random_move(rng) for _ in range(500)]
     turns = [(random_question(rng), move) for move in moves]
     lines = [line for turn in turns for line in ("clues\n", random_wager(rng, windows), *turn)]
     output = subprocess.check_output(command, input="".join(lines), text=True)
-    results.append(judge(lines, output, rival))
-    judge(*follow_hints(command), rival)
+    scores = judge(lines, output, rival, originals)
+    judge(*follow_hints(command), rival, originals)
+    return scores
 
-# The computer's search should nearly always beat random play.
-assert sum(hers > mine for mine, hers in results) >= 36, results
+
+for has_own_sign in [False, True]:
+    results = [play(seed, has_own_sign) for seed in range(40)]
+
+    # The computer's search should nearly always beat random play.
+    assert sum(hers > mine for mine, hers in results) >= 36, results

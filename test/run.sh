@@ -22,6 +22,18 @@ grep -q 'MIND THE BERN' out
 } | "$PROGRAM" --seed 1 > out
 [ "$(grep -cx 'Name one word from the shop windows.' out)" = 2 ]
 
+# A sign that's nearly as long as an argument can be, and then some that can't be used.
+gap=$(printf '%100000s' '')
+"$PROGRAM" --sign "Anna${gap}Joe" < /dev/null > out
+grep -qx '|       ANNA JOE       |' out
+for sign in "$gap" "$(echo "$gap" | tr ' ' x)" "$(printf 'Jo\377')"; do
+  status=0
+  "$PROGRAM" --sign "$sign" < /dev/null > out 2> error || status=$?
+  [ "$status" = 2 ]
+  [ ! -s out ]
+  grep -q '^fern: --sign ' error
+done
+
 # A folder can't be read. That's an error, and not the same as quitting.
 status=0
 "$PROGRAM" < . > out 2> error || status=$?
