@@ -20,9 +20,9 @@ pub type Game {
   // Each traveler wants three of the street's rumors, and starts with none of them on a sign.
   claim is_fair_hand(@human_targets, @street) and is_fair_hand(@computer_targets, @street)
 
-  // No hand needs the same word of the signs twice.
-  claim @street.has_separate_sources(@human_targets)
-    and @street.has_separate_sources(@computer_targets)
+  // No hand needs the same word of the signs twice, even without the player's sign to draw on.
+  claim @street.without_own_shop().has_separate_sources(@human_targets)
+    and @street.without_own_shop().has_separate_sources(@computer_targets)
 
   claim every method {
     @human_targets == old @human_targets
@@ -77,6 +77,20 @@ pub fn Game.new(seed: u32, sign: OwnSign? = none) -> Game {
   Game { ..game, street: game.street.with_own_shop(chosen) }
 }
 
+// A sign adds its shop, and alters nothing that the seed gives without it. It's refused just when
+// it has a word from the windows, so a refusal says nothing of who wants what.
+pub proof fn own_sign_keeps_the_deal(seed: u32, sign: OwnSign) {
+  claim if Game.new(seed) returns plain and Game.new(seed, sign) returns mine {
+    mine.street.is_extension_of(plain.street, sign)
+      and not plain.street.clashes_with(sign)
+      and every traveler: Traveler { mine.targets(traveler) == plain.targets(traveler) }
+  }
+
+  claim if Game.new(seed) returns plain and Game.new(seed, sign) fails {
+    plain.street.clashes_with(sign)
+  }
+}
+
 // Whether this seed's street takes the sign. No words are dealt to find out.
 pub fn seed_suits(seed: u32, sign: OwnSign?) -> Bool {
   chosen = sign else return true
@@ -87,6 +101,7 @@ pub fn seed_suits(seed: u32, sign: OwnSign?) -> Bool {
 // Each traveler gets rumors from different shops. The two may want the same shop's sign, but never
 // the same word.
 fn dealt(seed: u32) -> Game {
+  claim result.street.shops.size == 6
   claim result.history.moves.is_empty() and result.next_traveler() == :human
 
   var rng = random.new(seed)
