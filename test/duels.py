@@ -6,6 +6,7 @@ The referee works out every street, score, refusal, clue and wager for itself.
 import codecs
 import itertools
 import math
+import multiprocessing
 import os
 import random
 import re
@@ -367,8 +368,10 @@ def play(seed, has_own_sign):
     return scores
 
 
-for has_own_sign in [False, True]:
-    results = [play(seed, has_own_sign) for seed in range(40)]
+if __name__ == "__main__":
+    with multiprocessing.Pool(4) as pool:
+        for has_own_sign in [False, True]:
+            results = pool.starmap(play, [(seed, has_own_sign) for seed in range(40)])
 
-    # The computer's search should nearly always beat random play.
-    assert sum(hers > mine for mine, hers in results) >= 36, results
+            # The computer's search should nearly always beat random play.
+            assert sum(hers > mine for mine, hers in results) >= 36, results
