@@ -9,8 +9,9 @@ You can each wager on the other's words, so it pays to read her, and to bluff.
     stet build
     tmp/main                          # a new street
     tmp/main --seed 12 --rival keen   # a street by its number, and a more spiteful Dr. Quill
+    tmp/main --sign "Anna and Joe"    # a street with a shop of your own
 
-On that street, `tudor O to A before S` turns the first three shops into:
+On street 12, `tudor O to A before S` turns the first three shops into:
 
     .====== florist =======.  .====== chandler ======.  .===== locksmith ======.
     |    MIND THE FERN     |  |    MAST AND SAIL     |  |    LAST DOOR KEY     |
@@ -30,16 +31,16 @@ On that street, `tudor O to A before S` turns the first three shops into:
 - There are six rounds, and you go first. After every turn, yours or hers, each secret word that's
   on a sign earns its owner 1 point. After the last turn it earns 3. Then the wagers are settled,
   and the higher total wins.
-- A hand's three words come from three differently spelled words of the original signs, each two
+- A hand's three words come from three differently spelled words of the six original signs, each two
   letters from the word that's wanted. You and Dr. Quill may still need the same word of a sign.
 - A vowel becomes a vowel, and a consonant a consonant. Y is a consonant.
 - After a change such as O to A, the next one may neither change nor make an O or an A.
 - An era holds three changes, which replay in the order that they were left. Once the late eras are
   full, you have to work through the changes that are in them.
 - Neither Dr. Quill nor a hint turns a word on today's signs into one of 39 slurs and obscenities.
-  It's a fixed list, in src/manners.stet, so other rude words can still appear. It binds only her
-  and the hint: your own moves may spell anything, and she may leave that standing. Only whole words
-  on the modern street count, and not the older spellings in `history`.
+  It's a fixed list, in src/manners.stet, so other rude words can still appear. Your own moves may
+  spell anything, and she may leave that standing. Only whole words on the modern street count, and
+  not the older spellings in `history`.
 
 ## Wagers and clues
 A wager is a sealed bet that the other traveler wants a word in the windows. At the end it earns 2
@@ -59,16 +60,40 @@ were fewer letters from the signs just after it than just before. A word that's 
     Round 1: FAWN, SEAL (too late)
     Round 2: nothing
 
+## Your own shop
+`--sign "Anna and Joe"` adds a seventh shop, with nothing in its window:
+
+    .===== your shop ======.
+    |     ANNA AND JOE     |
+    |----------------------|
+    |______________________|
+
+It's a sign like the others, and comes after them. Every change rewrites it, and a word that's made
+on it scores for whoever wants it, and closes to wagers. The other six shops and the secret words
+are those that the seed gives without it.
+
+A sign has one to three words of the letters A to Z, in either case. It's shown in capitals with one
+space between words, and may then have 20 characters at most. Any other sign is a bad option: the
+game says why, and exits with 2. So is a sign that has:
+- **a word from the shop windows,** whether or not anyone wants it, since nobody may start with a
+  word up. Try another seed, or leave out `--seed` and the game picks one that suits your sign.
+- **one of the 39 listed words,** since no sign starts out with one.
+
 ## What's proved, and what's tested
 These are proved, for calls that return. Each says where its proof stops.
-- **Signs.** Every sign is its original text passed through all the changes in era order. A change
-  rewrites every letter that it describes, and nothing else. Drawing the signs is only tested.
+- **Signs.** Every sign, yours included, is its original text passed through all the changes in era
+  order. A change rewrites every letter that it describes, and nothing else. Drawing the signs is
+  only tested.
 - **The deal.** The words are dealt once, and no command alters them or the original signs. Each
   traveler gets three words from the shop windows, none of them on a sign at the start. Every deal
   is checked for a hand that needs the same word of the signs twice, and no game starts with one
   that fails. It's only tested that this check is right, that dealing again ends, that all six words
   differ, that a hand comes from three shops, that each word can be made in two changes, and that
   the windows and your own hand don't give hers away.
+- **Your shop.** A game with your sign has the six shops, windows and secret words that its seed
+  gives without one, and then your shop. Your sign starts out with no secret word and no listed one.
+  A street refuses it just when it has a word from the windows, whoever wants that word. Checking
+  and tidying its form, which word a refusal names, and picking a seed to suit it are only tested.
 - **She can't peek.** What Dr. Quill says that she suspects, and the move that she makes, depend on
   nothing but the street, the changes so far, her own words and her temper. Her wager depends on
   just those and her earlier wagers, so never on your words or wagers. A change of hers leaves
@@ -104,6 +129,6 @@ These are proved, for calls that return. Each says where its proof stops.
 
 These are only tested too: how well she plays, that `--rival keen` is more spiteful than `gentle`,
 that a hint helps, which words `clues` lists, reading commands and options, the wording of every
-reply, the exit codes, and that nothing panics. test/duels.py plays 40 whole games against the built
-program, asking questions and wagering between the moves, and works out every street, score,
-refusal, clue and wager for itself.
+reply, the exit codes, and that nothing panics. test/duels.py plays whole games against the built
+program on 40 streets, with and without `--sign`, asking questions and wagering between the moves,
+and works out every street, score, refusal, clue and wager for itself.
