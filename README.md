@@ -80,7 +80,7 @@ game says why, and exits with 2. So is a sign that has:
 - **one of the 39 listed words,** since no sign starts out with one.
 
 ## What's proved, and what's tested
-These are proved, for calls that return. Each says where its proof stops.
+These are proved, provided that the game doesn't crash or hang. Each says where its proof stops.
 - **Signs.** Every sign, yours included, is its original text passed through all the changes in era
   order. A change rewrites every letter that it describes, and nothing else. Drawing the signs is
   only tested.
@@ -90,25 +90,27 @@ These are proved, for calls that return. Each says where its proof stops.
   that fails. It's only tested that this check is right, that dealing again ends, that all six words
   differ, that a hand comes from three shops, that each word can be made in two changes, and that
   the windows and your own hand don't give hers away.
-- **Your shop.** A game with your sign has the six shops, windows and secret words that its seed
-  gives without one, and then your shop. Your sign starts out with no secret word and no listed one.
-  A street refuses it just when it has a word from the windows, whoever wants that word. Checking
-  and tidying its form, which word a refusal names, and picking a seed to suit it are only tested.
-- **She can't peek.** What Dr. Quill says that she suspects, and the move that she makes, depend on
-  nothing but the street, the changes so far, her own words and her temper. Her wager depends on
-  just those and her earlier wagers, so never on your words or wagers. A change of hers leaves
-  her guess at your words as it was, though it can alter what your later changes do to the signs,
-  and so what they tell her. It's only tested that she reads your changes sensibly, and that this
-  guess is the one that she speaks, wagers and plays by.
+- **Your shop.** A game with your sign has the same six shops, windows and secret words as its seed
+  gives without one, and your shop comes last. Your sign starts out with no secret word, and none of
+  the 39 listed words. A street refuses it just when it has a word from the windows, whoever wants
+  that word. Checking and tidying its form, which word a refusal names, and picking a seed to suit
+  it are only tested.
+- **She can't peek.** Dr. Quill's move depends on nothing but the street, the changes so far, her
+  own words and her temper. She works out her suspicions and chooses her wager from just those and
+  her earlier wagers, so never from your words or wagers. It's only tested that the game prints no
+  other suspicions, and places no other wager for her.
+- **Her guess.** A change of hers leaves her guess at your words as it was, though it can alter what
+  your later changes do to the signs, and so what they tell her. It's only tested that she reads
+  your changes sensibly, and that she speaks, wagers and plays by this guess.
 - **Nor can you.** Until the game is over, no reply to a command depends on her words, except
   through the moves that she makes. So none says whether a wager of yours is right, and none depends
   on her wagers either. That includes `wager`, `clues`, `hint`, `try`, `quit`, a refusal and your
   running score. It leaves out the title, whose seed would deal both hands again in another run.
 - **Wagers.** No wager is ever withdrawn or altered. Nobody makes one on a word that a turn has left
   on a sign, or more than three a game, one a round or one on a word. Yours is recorded unless it
-  breaks a rule above, and otherwise changes nothing and gets the first reason that applies.
-  Whatever anyone has wagered, her moves, `hint`, `try`, `history` and `clues` are the same. When
-  she wagers, and which word she picks, is only tested.
+  breaks a rule under "Wagers and clues". Then it changes nothing, and you're told a rule that it
+  breaks. Whatever anyone has wagered, her moves, `hint`, `try`, `history` and `clues` are the same.
+  When she wagers, and which word she picks, is only tested.
 - **Hints.** Given the same street, words and changes, the hint is the same whichever `--rival` you
   chose.
 - **Turns.** You go first. An allowed move adds just that change and then one of hers, which the
@@ -116,8 +118,8 @@ These are proved, for calls that return. Each says where its proof stops.
   No change is ever lost.
 - **Refusals.** A move is refused just when it turns a letter into itself, mixes a vowel with a
   consonant, changes or makes one of the last change's two letters, or visits an era that has three
-  changes. Whether you play it or `try` it, the reason is a rule that it really breaks. Putting that
-  into words is only tested.
+  changes. Whether you play such a move or `try` it, you're told a rule that it really breaks. It's
+  only tested that `try` accepts every other move.
 - **Civility.** Neither her move nor the move that a hint names turns a word on today's signs into a
   listed one, directly or through later changes. None of the game's stock of signs and rumors has a
   listed word. The proofs take the list as given. It's only tested that a street draws on nothing
@@ -128,7 +130,7 @@ These are proved, for calls that return. Each says where its proof stops.
   as the rules above say. Printing them is only tested.
 
 These are only tested too: how well she plays, that `--rival keen` is more spiteful than `gentle`,
-that a hint helps, which words `clues` lists, reading commands and options, the wording of every
-reply, the exit codes, and that nothing panics. test/duels.py plays whole games against the built
-program on 40 streets, with and without `--sign`, asking questions and wagering between the moves,
-and works out every street, score, refusal, clue and wager for itself.
+that a hint helps, what `try`, `history`, `clues` and the `You want` line show, reading commands and
+options, the wording of every reply, the exit codes, and that nothing crashes. test/duels.py plays
+whole games against the built program on 40 streets, with and without `--sign`, asking questions and
+wagering between the moves, and works out every street, score, refusal, clue and wager for itself.
