@@ -99,13 +99,13 @@ These are proved, provided that the game doesn't crash or hang. Each says where 
   own words and her temper. She works out her suspicions and chooses her wager from just those and
   her earlier wagers, so never from your words or wagers. It's only tested that the game prints no
   other suspicions, and places no other wager for her.
-- **Her guess.** A change of hers leaves her guess at your words as it was, though it can alter what
-  your later changes do to the signs, and so what they tell her. It's only tested that she reads
-  your changes sensibly, and that she speaks, wagers and plays by this guess.
 - **Nor can you.** Until the game is over, no reply to a command depends on her words, except
   through the moves that she makes. So none says whether a wager of yours is right, and none depends
   on her wagers either. That includes `wager`, `clues`, `hint`, `try`, `quit`, a refusal and your
   running score. It leaves out the title, whose seed would deal both hands again in another run.
+- **Her guess.** A change of hers leaves her guess at your words as it was, though it can alter what
+  your later changes do to the signs, and so what they tell her. It's only tested that she reads
+  your changes sensibly, and that she speaks, wagers and plays by this guess.
 - **Wagers.** No wager is ever withdrawn or altered. Nobody makes one on a word that a turn has left
   on a sign, or more than three a game, one a round or one on a word. Yours is recorded unless it
   breaks a rule under "Wagers and clues". Then it changes nothing, and you're told a rule that it
