@@ -39,3 +39,42 @@ code has none of them.
 - `try` refuses every allowed move, with a false reason.
 
 So "She can't peek" and "Refusals" in README.md said more than their claims do.
+
+## 2027-01-08, at 88ae1d2
+No bug found. This review looked where the one above didn't.
+
+### For the owner to decide
+Each of these follows the rules as they're written. The worst is first. The counts are from taking
+every hint on seeds 0 to 999, with no `--sign`.
+1. **`history` prints listed slurs that Dr. Quill or the hint made.** With `--seed 512`, play the
+   hints `victorian D to T at end` and `victorian T to R after A`, and type `history`. Her Tudor
+   change turns GOOD into the very slur that was reported on seed 360. It's printed three times,
+   though today's sign says GEEK. `history` showed a listed word in 34 games against the gentle
+   rival, and 41 against the keen one. Older spellings were exempted on purpose, but the aim was a
+   game fit for a child. Should they count, or be masked?
+2. **Near spellings of listed words reach today's signs, even without `--sign`.** With `--seed 111`,
+   the first hint, `victorian D to K at end`, makes COD sound like a listed word. That spelling
+   appeared in 25 gentle games and 16 keen ones. With `--rival keen`, her fifth change on seed 871
+   makes a listed word's plural, and her last on seed 14 makes one with K for C. Should the list
+   have such forms?
+3. **A beginner who trusts the hints mostly loses, by her wagers.** Against the gentle rival, the
+   hints lead on words in 512 games and trail in 418, but win 291 and lose 638. They never bluff or
+   suggest a wager, and 1,485 of her 1,518 wagers were right. Also wagering each round on the word
+   that `clues` lists most makes it about even: 136 won and 149 lost, of 300. Should `hint` mention
+   wagers?
+
+### What was tried
+- **How well she and the hint choose.** In 240 duels, half with a sign, a separate model weighed
+  every allowed change and a pass, by the search's own values. None beat any of the 2,880 choices.
+  I played by the hints, at random, or by wearing the vowels away. Every `try` showed just what the
+  move then did, or the same refusal.
+- **What the tickets said must stay as it was,** against builds of older commits. 400 random duels
+  print the same as before `--sign`, and have the same changes, suspicions, hints and streets as
+  before wagers. Of seeds 0 to 1,499, just the five with a hand that fought itself were dealt again,
+  on the same streets. All 22 given cases pass.
+- **A real terminal:** Ctrl-D on an empty line and in mid-line, Ctrl-C, stopping and resuming, a
+  hang-up, arrow keys and pasted lines.
+- **Pipes and files:** the game piped into itself, a non-blocking input, closed input and output, a
+  full disk and a closed pipe. The exit codes are those in NOTES.md.
+- **Long sessions:** 1,000 hints (32 ms each), 60,000 other questions and two million empty lines.
+- **Passing every turn and only wagering,** which lost all 600 games.
