@@ -522,6 +522,28 @@ test "Dr. Quill builds a word on my sign, which shows in the clues and closes it
   ]))
 }
 
+test "Dr. Quill passes over a move that would spell a long slur on my sign" with scenarios {
+  with_game(() => {
+    // Her strongest move is to turn every T into an N.
+    said = replies("hint\nvictorian O to I\n", "--seed 21 --sign Tigger")
+    expect said[0] == "The fern whispers: victorian O to I"
+    expect said[1].contains("Suddenly every F before E becomes B.\n")
+    expect said[1].count("|        TIGGER        |") == 2
+
+    // Here it's to turn every M before I into a B.
+    output = transcript("victorian G to F before O\n", "--seed 148 --sign 'Mitch and Tucker'")
+    expect output.contains("Suddenly every R that ends a word becomes B.\n")
+    expect output.contains("|   MITCH AND TUCKEB   |")
+  })
+}
+
+test "a hint passes over a move that would spell a slur's plural on my sign" with scenarios {
+  // The strongest move is to turn every M before I into a K.
+  with_game(() => check_replies("--seed 25 --sign 'Mikes Bikes'", [
+    ("hint", "The fern whispers: victorian R to L"),
+  ]))
+}
+
 test "a sign that can't be used is a bad option, and is told why" with scenarios {
   with_game(() => {
     for (typed, why) in [
@@ -531,6 +553,7 @@ test "a sign that can't be used is a bad option, and is told why" with scenarios
       ("", "has to have one to three words"),
       ("Joe's cafe", "may only have the letters A to Z, and spaces"),
       ("Blue Tit", "has a word that no sign may start out with"),
+      ("The Bastards", "has a word that no sign may start out with"),
       // CAKE is mine, LARD is hers and FORK is nobody's.
       ("Cake shop", "can't have CAKE, which is in a shop window with this seed"),
       ("Lard shop", "can't have LARD, which is in a shop window with this seed"),
