@@ -10,6 +10,7 @@ import multiprocessing
 import os
 import random
 import re
+import string
 import subprocess
 
 YEARS = {"roman": "120", "norman": "1086", "tudor": "1540", "victorian": "1870"}
@@ -19,13 +20,16 @@ CHANGE = re.compile(
     r"(You|Dr\. Quill) visited the \w+ era, in (\d+)\..*\n"
     r"Suddenly every (\w) (.*?) ?becomes (\w)\."
 )
-UNPRINTABLE = codecs.decode(
+LISTED = codecs.decode(
     """
     NFF PHZ SNT SHX WNC AVT GVG JBT JBC LVQ NANY NAHF NEFR PBPX PBBA PHAG QNTB QVPX QLXR SNTF
     SHPX TBBX UBZB WNCF WVMM XVXR ANMV CNXV CVFF CBEA ENCR FUVG FYHG FCVP GVGF GJNG JNAX JBTF JBCF
+    OVGPU PUVAX QVYQB ARTEB AVTTN CRAVF CEVPX CHFFL ENCRQ FUVGR JUBER SNTTBG SHPXRQ SHPXRE
+    AVTTRE ENCVFG ERGNEQ FUVGGL GENAAL JNAXRE NFFUBYR ONFGNEQ SHPXVAT
     """,
     "rot13",
 ).split()
+UNPRINTABLE = LISTED + [word + "S" for word in LISTED if len(word) >= 4]
 
 
 def random_move(rng):
@@ -368,6 +372,29 @@ def play(seed, has_own_sign):
     return scores
 
 
+def first_round(seed, *options):
+    """The change that the first hint names, and Dr. Quill's answer to it."""
+    command = [os.environ["PROGRAM"], "--seed", str(seed), *options]
+    asked = subprocess.check_output(command, input="hint\n", text=True)
+    hint = re.search(r"The fern whispers: (.*)", asked)[1]
+    return CHANGE.findall(subprocess.check_output(command, input=hint, text=True))
+
+
+def tempt(word, turn, plain_rounds):
+    """Puts up a sign that this turn's usual change would turn into the unprintable word."""
+    edits = itertools.product(range(len(word)), string.ascii_uppercase)
+    near_misses = [word[:at] + letter + word[at + 1 :] for at, letter in edits]
+    seed, sign = next(
+        (seed, sign)
+        for (seed, changes), sign in itertools.product(enumerate(plain_rounds), near_misses)
+        if sign not in UNPRINTABLE
+        and replay(sign, changes[:turn]) == sign
+        and replay(sign, changes[: turn + 1]) == word
+    )
+    hint, hers = first_round(seed, "--sign", sign)
+    assert is_civil(hint, [sign], []) and is_civil(hers, [sign], [hint]), (seed, sign)
+
+
 if __name__ == "__main__":
     with multiprocessing.Pool(4) as pool:
         for has_own_sign in [False, True]:
@@ -375,3 +402,6 @@ if __name__ == "__main__":
 
             # The computer's search should nearly always beat random play.
             assert sum(hers > mine for mine, hers in results) >= 36, results
+
+        plain_rounds = pool.map(first_round, range(100))
+        pool.starmap(tempt, [(word, turn, plain_rounds) for word in UNPRINTABLE for turn in (0, 1)])
