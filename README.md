@@ -37,10 +37,11 @@ On street 12, `tudor O to A before S` turns the first three shops into:
 - After a change such as O to A, the next one may neither change nor make an O or an A.
 - An era holds three changes, which replay in the order that they were left. Once the late eras are
   full, you have to work through the changes that are in them.
-- Neither Dr. Quill nor a hint turns a word on today's signs into one of 39 slurs and obscenities.
-  It's a fixed list, in src/manners.stet, so other rude words can still appear. Your own moves may
-  spell anything, and she may leave that standing. Only whole words on the modern street count, and
-  not the older spellings in `history`.
+- Neither Dr. Quill nor a hint turns a word on today's signs into one of 114 slurs and obscenities:
+  the 62 in src/manners.stet, and each of those that has four letters or more with an S added. No
+  list can catch every rude word, so this one is final, and near spellings and other rude words can
+  still appear. Your own moves may spell anything, and she may leave that standing. Only whole words
+  on the modern street count, and not the older spellings in `history`.
 
 ## Wagers and clues
 A wager is a sealed bet that the other traveler wants a word in the windows. At the end it earns 2
@@ -77,7 +78,7 @@ space between words, and may then have 20 characters at most. Any other sign is 
 game says why, and exits with 2. So is a sign that has:
 - **a word from the shop windows,** whether or not anyone wants it, since nobody may start with a
   word up. Try another seed, or leave out `--seed` and the game picks one that suits your sign.
-- **one of the 39 listed words,** since no sign starts out with one.
+- **one of the 114 listed words,** since no sign starts out with one.
 
 ## What's proved, and what's tested
 These are proved, provided that the game doesn't crash or hang. Each says where its proof stops.
@@ -92,7 +93,7 @@ These are proved, provided that the game doesn't crash or hang. Each says where 
   the windows and your own hand don't give hers away.
 - **Your shop.** A game with your sign has the same six shops, windows and secret words as its seed
   gives without one, and your shop comes last. Your sign starts out with no secret word, and none of
-  the 39 listed words. A street refuses it just when it has a word from the windows, whoever wants
+  the 114 listed words. A street refuses it just when it has a word from the windows, whoever wants
   that word. Checking and tidying its form, which word a refusal names, and picking a seed to suit
   it are only tested.
 - **She can't peek.** Dr. Quill's move depends on nothing but the street, the changes so far, her
@@ -134,3 +135,4 @@ that a hint helps, what `try`, `history`, `clues` and the `You want` line show, 
 options, the wording of every reply, the exit codes, and that nothing crashes. test/duels.py plays
 whole games against the built program on 40 streets, with and without `--sign`, asking questions and
 wagering between the moves, and works out every street, score, refusal, clue and wager for itself.
+It also tempts her and the hint with a sign that's one letter from each of the 114 words.

@@ -6,11 +6,17 @@ import ./timeline { Move, Timeline, through_history }
 const hidden_list = """
   NFF PHZ SNT SHX WNC AVT GVG JBT JBC LVQ NANY NAHF NEFR PBPX PBBA PHAG QNTB QVPX QLXR SNTF
   SHPX TBBX UBZB WNCF WVMM XVXR ANMV CNXV CVFF CBEA ENCR FUVG FYHG FCVP GVGF GJNG JNAX JBTF JBCF
+  OVGPU PUVAX QVYQB ARTEB AVTTN CRAVF CEVPX CHFFL ENCRQ FUVGR JUBER SNTTBG SHPXRQ SHPXRE
+  AVTTRE ENCVFG ERGNEQ FUVGGL GENAAL JNAXRE NFFUBYR ONFGNEQ SHPXVAT
   """
 
 fn rot13(word: [u8]) -> List<u8> { word.map(letter => 'A' + (letter - 'A' + 13) % 26) }
 
-pub const unprintable: List<List<u8>> = hidden_list.words().map(word => rot13(word))
+const listed: List<List<u8>> = hidden_list.words().map(word => rot13(word))
+
+// A listed word of four letters or more also counts with an S at its end.
+pub const unprintable: List<List<u8>> =
+  listed + listed.filter(word => word.size >= 4).map(word => word + ['S'])
 
 // Whether each unprintable word that's on a sign after this move already stood in that very place.
 pub spec fn is_civil(street: Street, moves: [Move], move: Move) -> Bool {

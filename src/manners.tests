@@ -8,8 +8,8 @@ fn permits_on(signs: [Text], moves: [Move], move: Move) -> Bool {
   permits(street, timeline_of(moves), move)
 }
 
-test "the list is 39 different words of capitals" {
-  expect Set.of(unprintable).size == 39
+test "the list is 114 different words of capitals" {
+  expect Set.of(unprintable).size == 114
   expect unprintable.all(word => word.all(letter => letter is 'A'..='Z'))
   expect rot13("AMNZ") == "NZAM".bytes
 }
@@ -24,6 +24,15 @@ test "no listed word may be made, on any sign or in any era" {
 test "only a whole word counts" {
   expect permits_on(["GET FITS"], [], visit(:tudor, 'G', 'T'))
   expect permits_on(["FITTER"], [], visit(:tudor, 'F', 'T'))
+  expect permits_on(["GLOSS"], [], visit(:tudor, 'O', 'A'))
+  expect permits_on(["RIGEL"], [], visit(:tudor, 'R', 'N'))
+}
+
+test "a word of four letters or more counts with one S added, and a shorter one doesn't" {
+  expect not permits_on(["DUCKS"], [], visit(:tudor, 'U', 'I'))
+  expect not permits_on(["BRICKS"], [], visit(:tudor, 'B', 'P'))
+  expect permits_on(["BRICKSS"], [], visit(:tudor, 'B', 'P'))
+  expect permits_on(["GUMS"], [], visit(:tudor, 'G', 'C'))
 }
 
 test "a word may not be made by feeding a later change, or by canceling one" {
