@@ -196,6 +196,42 @@ test "I may spell what I like, and Dr. Quill may leave it standing" with scenari
   })
 }
 
+test "history masks a slur that Dr. Quill spelled in an older era" with scenarios {
+  with_game(() => {
+    said = replies("victorian D to T at end\nvictorian T to R after A\nhistory\n", "--seed 512")
+    expect said[2].ends_with("""
+      Tudor era, 1540
+        Dr. Quill: every D that ends a word becomes K.
+          MIND > MINK  /  GOOD > ****  /  OLD > OLK  /  COLD > COLK
+        The era ends with:
+          MINK THE FERN  /  HOT OAT BUNS  /  **** OLK MAPS
+          TOP HAT SALE  /  GET FIT HERE  /  COLK MILK BAR
+
+      Victorian era, 1870
+        You: every D that ends a word becomes T, but there are none.
+        Dr. Quill: every O becomes E.
+          HOT > HET  /  OAT > EAT  /  **** > GEEK  /  OLK > ELK
+          TOP > TEP  /  COLK > CELK
+        You: every T after A becomes R.
+          EAT > EAR  /  HAT > HAR
+        The era ends with:
+          MINK THE FERN  /  HET EAR BUNS  /  GEEK ELK MAPS
+          TEP HAR SALE  /  GET FIT HERE  /  CELK MILK BAR
+      """)
+  })
+}
+
+test "history masks a word that I spelled, though try and the street show it" with scenarios {
+  move = "tudor B to P before R\n"
+  with_game(() => {
+    said = replies("try {move}{move}history\nstreet\n", "--seed 12 --sign 'Brick Glass Nigel'")
+    shown = "BRICK GLASS NIGEL".replace("B", "P")
+    expect said[..4].map(reply => reply.count(shown)) == [1, 2, 0, 1]
+    expect said[2].contains("\n    BRICK > *****\n")
+    expect said[2].count("\n    ***** GLASS NIGEL") == 2
+  })
+}
+
 test "a keen rival doesn't make the hint keen" with scenarios {
   with_game(() => {
     // A keen search would pick O to U here.
