@@ -83,6 +83,9 @@ pub fn answer(edit game: Game, order: Command, rival: Temper) -> Text uses nothi
     }
   }
 
+  // `history` prints no unprintable word, whoever made it and in whatever era.
+  claim if order is :history { manners.is_printable(result.bytes) }
+
   match order {
     :play(move) => {
       game.play(move) catch reason { return narration.refusal(reason) }

@@ -49,3 +49,17 @@ fn gains_unprintable(before: [u8], after: [u8]) -> Bool {
 
   false
 }
+
+// Whether the text has an unprintable word just here, with no letter on either side.
+spec fn is_unprintable_at(text: [u8], start: Int, end: Int) -> Bool {
+  0 <= start < end <= text.size
+    and (start == 0 or not text[start - 1].is_letter())
+    and (end == text.size or not text[end].is_letter())
+    and unprintable.has(text[start..end])
+}
+
+pub spec fn is_printable(text: [u8]) -> Bool {
+  every start in 0..text.size {
+    every end in start..=text.size { not is_unprintable_at(text, start, end) }
+  }
+}

@@ -1,4 +1,6 @@
 import ./helpers { idle, other_idle, small_street, timeline_of, visit }
+import ./manners
+import ./street { Shop }
 
 fn game_after(moves: [Move]) -> Game {
   var game = Game.new(7)
@@ -22,6 +24,17 @@ test "a turn and the history both tell of a canceled change" {
         MIND THE FERM  /
     """)
   expect story.contains("1540\n  You: every R before N becomes W, but there are none.")
+}
+
+test "history masks every unprintable word, in the era that made it and in each one after" {
+  word = each(manners.unprintable)
+  era = each(Era.all)
+  near_miss = "Q{word[1..].utf8_lossy()}"
+  street = Street { shops: [Shop { trade: "shop", original: "THE {near_miss}", rumors: [] }] }
+  story = chronicle(street, timeline_of([visit(era, 'Q', word[0])]))
+  stars = "*".repeat(word.size)
+  expect story.contains("\n    {near_miss} > {stars}\n")
+  expect story.count("\n    THE {stars}\n") == Era.all.size - Int(era)
 }
 
 test "a refusal names the letter or the era" {

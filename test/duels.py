@@ -149,6 +149,10 @@ def check_briefing(reply, originals, changes, wagers):
     assert rooms == f"Room, oldest first: {spaces}.{warning}"
 
 
+def masked(sign):
+    return " ".join("*" * len(word) if word in UNPRINTABLE else word for word in sign.split())
+
+
 def check_history(reply, originals, changes):
     chapters = reply.strip().split("\n\n")
     assert len(chapters) == len(YEARS)
@@ -159,7 +163,8 @@ def check_history(reply, originals, changes):
         assert told == [(who, *what) for who, when, *what in changes if when == year]
 
         so_far = [change for change in changes if int(change[1]) <= int(year)]
-        assert re.findall(r"\w+(?: \w+)*", signs) == [replay(sign, so_far) for sign in originals]
+        expected = [masked(replay(sign, so_far)) for sign in originals]
+        assert re.findall(r"[\w*]+(?: [\w*]+)*", signs) == expected
 
 
 class Bookmaker:
