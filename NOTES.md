@@ -37,7 +37,7 @@ SPEC.md is a brief. These are the answers chosen where it's silent.
    changes.
 8. The computer's words and score stay hidden until the end, and aren't shown if I quit.
 9. Neither the computer nor a hint ever turns a word on the street into an unprintable one, and
-   no original sign or rumor is one.
+   no original sign or rumor is one. `history` never prints one, in any era and whoever made it.
 10. No hand needs the same word of the signs twice.
 11. The hint doesn't depend on the rival's temper.
 12. A wager is final. Nobody makes one on a word that has been on a sign at the end of any turn, or

@@ -41,7 +41,9 @@ On street 12, `tudor O to A before S` turns the first three shops into:
   the 62 in src/manners.stet, and each of those that has four letters or more with an S added. No
   list can catch every rude word, so this one is final, and near spellings and other rude words can
   still appear. Your own moves may spell anything, and she may leave that standing. Only whole words
-  on the modern street count, and not the older spellings in `history`.
+  on the modern street count, so an older era's spelling doesn't limit her or the hint.
+- `history` shows any of those words as one `*` for each letter, in every era and whoever made it.
+  The street and `try` show what you spell.
 
 ## Wagers and clues
 A wager is a sealed bet that the other traveler wants a word in the windows. At the end it earns 2
@@ -125,6 +127,8 @@ These are proved, provided that the game doesn't crash or hang. Each says where 
   listed one, directly or through later changes. None of the game's stock of signs and rumors has a
   listed word. The proofs take the list as given. It's only tested that a street draws on nothing
   but that stock, and that she and the hint choose the best of the moves that are left.
+- **History.** `history` never prints a listed word. Masking puts a `*` for each letter of such a
+  word, and alters nothing else.
 - **The end.** The game is over after twelve turns, and until then there's an allowed move. That her
   search always finds one is only tested.
 - **The score.** Each word's points, each traveler's total with and without wagers, and who wins are

@@ -1,4 +1,5 @@
-// The words that the game itself never puts on a sign. The player may spell what they like.
+// The words that the game itself never puts on a sign, and masks in `history`. The player may spell
+// what they like.
 import ./street { Street }
 import ./timeline { Move, Timeline, through_history }
 
@@ -62,4 +63,34 @@ pub spec fn is_printable(text: [u8]) -> Bool {
   every start in 0..text.size {
     every end in start..=text.size { not is_unprintable_at(text, start, end) }
   }
+}
+
+spec fn is_in_unprintable(text: [u8], at: Int) -> Bool {
+  any start in 0..=at {
+    any end in at + 1..=text.size { is_unprintable_at(text, start, end) }
+  }
+}
+
+fn needs_mask(text: [u8], at: Size) -> Bool {
+  require at < text.size
+  claim result == is_in_unprintable(text, at)
+
+  if not text[at].is_letter() { return false }
+  var start = at, end = at + 1
+  while start > 0 and text[start - 1].is_letter() { start -= 1 }
+  while end < text.size and text[end].is_letter() { end += 1 }
+  prove unprintable.has(text[start..end]) == is_unprintable_at(text, start, end)
+  unprintable.has(text[start..end])
+}
+
+pub fn masked(text: Str) -> Text {
+  claim is_printable(result.bytes)
+
+  // Each letter of an unprintable word becomes a star, and nothing else changes.
+  claim result.size == text.size and every at, byte in text.bytes {
+    result[at] == if is_in_unprintable(text.bytes, at) { '*' } else { byte }
+  }
+
+  bytes = List.filled_by(text.size, at => if needs_mask(text, at) { u8('*') } else { text[at] })
+  bytes.into_text() else panic("only ASCII letters are masked")
 }

@@ -65,3 +65,10 @@ test "the player's own sign is kept printable too" {
   expect permits(small_street(), Timeline.new(), move)
   expect not permits(small_street().with_own_shop(own_sign.parse("Kit")), Timeline.new(), move)
 }
+
+test "only whole words are masked, wherever they stand" {
+  expect masked("TIT") == "***"
+  expect masked("TIT TIT > TITS\n(TIT), TIT.") == "*** *** > ****\n(***), ***."
+  harmless = each("", "GLASS NIGEL", "TITLE PETIT TI T", "Zoë")
+  expect masked(harmless) == harmless
+}

@@ -4,6 +4,7 @@ import ./command
 import ./drawing
 import ./game { Game, last_turn_points }
 import ./guess
+import ./manners
 import ./ripples { Ripple, Step }
 import ./rules { Refusal }
 import ./street { Street, targets_each }
@@ -142,7 +143,7 @@ pub fn chronicle(street: Street, history: Timeline) -> Text {
     text += "  The era ends with:\n{in_rows(signs.map(sign => sign.utf8_lossy()), 3)}"
   }
 
-  text
+  manners.masked(text)
 }
 
 // The words that each of the computer's changes brought nearer, other than the player's own.
