@@ -94,6 +94,37 @@ test "the points that I'm told of are mine" with scenarios {
   })
 }
 
+// What each `You want` line says, from the opening on.
+fn wants(options: Str, moves: [Str]) -> List<Text> {
+  transcript(moves.join("\n"), options)
+    .lines()
+    .filter_map(line => line.strip_prefix("You want ").map(rest => Text(rest)))
+}
+
+test "of the nearest words, I'm sent to one at the shop with my word in its window" with scenarios {
+  with_game(() => {
+    // RAM is in the dairy's window, and the pub's MAD is no nearer than the dairy's BAR.
+    expect wants("--seed 4", []) == ["KING (from MIND), RAM (from BAR), RAT (from MAD)."]
+    expect wants("--seed 12", []) == ["CAKE (from SAVE), PAW (from NOW), WASP (from MAST)."]
+    expect wants("--seed 512", ["victorian D to T at end", "victorian T to R after A"]) == [
+      "EAR (from OAT), HOOT (from GOOD), KEG (from GET).",
+      "EAR (from EAT), HOOT (from GEET), KEG (from GET).",
+      "EAR (it's up!), HOOT (from GEEK), KEG (from GET).",
+    ]
+    expect wants("--seed 21 --sign Tigger", ["victorian O to I"]) == [
+      "MIST (from LOST), WEB (from GET), YARN (from FERN).",
+      "MIST (from LIST), WEB (from GET), YARN (from BERN).",
+    ]
+  })
+}
+
+test "I'm sent to a nearer word wherever it is, even on my own sign" with scenarios {
+  with_game(() => {
+    expect wants("--seed 12 --sign 'Case Pat Fish'", [])
+      == ["CAKE (from CASE), PAW (from PAT), WASP (from MAST)."]
+  })
+}
+
 test "a bluff fools Dr. Quill" with scenarios {
   expect not Game.new(7).targets(:human).has("OWL")
   with_game(() => {
