@@ -10,7 +10,6 @@ import ./rules { Refusal }
 import ./street { Street, targets_each }
 import ./timeline { Era, Move, Timeline, Traveler, changes_per_era, total_turns, traveler_on }
 import ./wagers { Wager, stake, wagers_each }
-import ./words
 
 const rounds = total_turns / 2
 
@@ -51,9 +50,7 @@ pub fn picture(street: Street, history: Timeline) -> Text {
 // How one of the player's words stands, as in "BARN (from BERN)".
 fn standing(street: Street, history: Timeline, word: Str) -> Text {
   if street.shows(history, word) { return "{word} (it's up!)" }
-  nearest = words.nearest(history.replay(street.original()), word)
-    else panic("a rumor never goes out of reach")
-  "{word} (from {nearest})"
+  "{word} (from {street.nearest(history, word).utf8_lossy()})"
 }
 
 // What the player needs to know to take a turn.

@@ -3,7 +3,7 @@ import random
 import ./manners { unprintable }
 import ./own_sign { OwnSign }
 import ./timeline { Move, Timeline, through_history }
-import ./words
+import ./words { letters_apart }
 
 pub const targets_each = 3
 const shops_per_street = 6
@@ -64,6 +64,38 @@ pub fn Street.shows(self, history: Timeline, word: Str) -> Bool {
   claim result == is_up(word, self, history.moves)
 
   @shops.any(shop => words.shows(shop.sign(history), word))
+}
+
+spec fn Shop.words_after(self, moves: [Move]) -> [[u8]] {
+  through_history(@original.bytes, moves).parts(' ')
+}
+
+// Whether `shown` could become `word`, and these moves leave no nearer word on any sign.
+spec fn is_nearest(shown: [u8], word: Str, street: Street, moves: [Move]) -> Bool {
+  letters_apart(shown, word) is some(fewest) and every shop in street.shops {
+    every other in shop.words_after(moves) {
+      if letters_apart(other, word) is some(count) { fewest <= count }
+    }
+  }
+}
+
+// The word of today's signs that a rumor is best made from.
+pub fn Street.nearest(self, history: Timeline, rumor: Str) -> List<u8> {
+  claim any shop in @shops { shop.words_after(history.moves).has(result) }
+  claim is_nearest(result, rumor, self, history.moves)
+
+  // It's from a shop with the rumor in its window, whenever such a shop has one of the nearest.
+  claim every shop in @shops {
+    every shown in shop.words_after(history.moves) {
+      if shop.rumors.has(rumor) and is_nearest(shown, rumor, self, history.moves) {
+        any home in @shops {
+          home.rumors.has(rumor) and home.words_after(history.moves).has(result)
+        }
+      }
+    }
+  }
+
+  words.nearest(history.replay(@original()), rumor) else panic("a rumor never goes out of reach")
 }
 
 pub fn Street.rumors(self) -> List<Text> { @shops.flat_map(shop => shop.rumors) }

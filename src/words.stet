@@ -28,7 +28,14 @@ pub fn shows(text: [u8], word: Str) -> Bool {
 }
 
 // How many letters differ, or none if no changes could turn the one word into the other.
+pub spec fn letters_apart(shown: [u8], word: Str) -> Int? {
+  if shown.size != word.size { return none }
+  if any at in 0..shown.size { is_vowel(shown[at]) != is_vowel(word[at]) } { return none }
+  range_list(0, shown.size).count(at => shown[at] != word[at])
+}
+
 fn differences(shown: [u8], word: Str) -> Size? {
+  claim result == letters_apart(shown, word)
   claim (result == 0) == (shown == word.bytes)
 
   if shown.size != word.size { return none }
@@ -44,16 +51,31 @@ fn differences(shown: [u8], word: Str) -> Size? {
 // The fewest letters that have to change before the text shows `word`, or none if it never could.
 pub fn distance(text: [u8], word: Str) -> Size? {
   claim if text.parts(' ').has(word.bytes) { result == 0 }
+  claim if result is some(fewest) {
+    any shown in text.parts(' ') { letters_apart(shown, word) == fewest }
+  }
+
+  claim every shown in text.parts(' ') {
+    if letters_apart(shown, word) is some(count) { result is some(fewest) and fewest <= count }
+  }
 
   counts = text.split(' ').filter_map(shown => differences(shown, word))
   prove if text.parts(' ').has(word.bytes) { counts.has(0) }
+  prove every shown in text.parts(' ') {
+    if differences(shown, word) is some(count) { counts.has(count) }
+  }
+
   counts.min()
 }
 
-// The text's word that's fewest letters from `word`.
-pub fn nearest(text: [u8], word: Str) -> Text? {
+// The text's first word that's fewest letters from `word`.
+pub fn nearest(text: [u8], word: Str) -> List<u8>? {
+  claim if result is some(shown) {
+    text.parts(' ').has(shown) and letters_apart(shown, word) == distance(text, word)
+  }
+
   fewest = try distance(text, word)
-  text.split(' ').first_where(shown => differences(shown, word) == fewest)?.utf8_lossy()
+  text.split(' ').first_where(shown => differences(shown, word) == fewest)
 }
 
 // How far the street's text is from each of its rumors.

@@ -130,18 +130,19 @@ def nearest(word, shown_words):
     return min(sources, key=lambda shown: differences(shown, word))
 
 
-def check_briefing(reply, originals, changes, wagers):
+def check_briefing(reply, originals, changes, book):
     street = " ".join(originals)
     streets = [replay(street, changes[:turns]).split() for turns in range(len(changes) + 1)]
     status, wants, *reminder, rooms = reply.split("\n\n")[-1].splitlines()
-    assert reminder == ([f"Your wagers: {', '.join(wagers)}."] if wagers else [])
+    assert reminder == ([f"Your wagers: {', '.join(book.mine)}."] if book.mine else [])
     hand = dict(re.findall(r"(\w+) \((.*?)\)", wants))
     points = sum(word in shown for word in hand for shown in streets)
     noun = "point" if points == 1 else "points"
     assert status == f"Round {len(changes) // 2 + 1} of 6. You have {points} {noun}."
 
     for word, standing in hand.items():
-        source = nearest(word, streets[-1])
+        home = next(sign for sign, window in zip(originals, book.windows) if word in window)
+        source = nearest(word, replay(home, changes).split() + streets[-1])
         assert standing == ("it's up!" if source == word else f"from {source}")
 
     spaces = ", ".join(f"{era.title()} {room(year, changes)}" for era, year in YEARS.items())
@@ -250,7 +251,7 @@ def check_reply(line, reply, originals, changes, book):
         return []
     if line == "street\n":
         assert SIGN.findall(reply) == [replay(sign, changes) for sign in originals]
-        check_briefing(reply, originals, changes, book.mine)
+        check_briefing(reply, originals, changes, book)
         return []
     if line == "history\n":
         check_history(reply, originals, changes)
@@ -276,7 +277,7 @@ def check_reply(line, reply, originals, changes, book):
     book.take_her_wager(reply)
     book.watch(changes + [mine, hers])
     if len(changes) + 2 < 12:
-        check_briefing(reply, originals, changes + [mine, hers], book.mine)
+        check_briefing(reply, originals, changes + [mine, hers], book)
     return [mine, hers]
 
 
@@ -284,7 +285,7 @@ def check_dialogue(lines, output, book):
     """Checks each reply, and returns just the opening and the rounds that were played."""
     story, *replies = output.split("Your move?\n")
     originals, changes = SIGN.findall(story), []
-    check_briefing(story, originals, changes, book.mine)
+    check_briefing(story, originals, changes, book)
     for line, reply in zip(lines, replies):
         if added := check_reply(line, reply, originals, changes, book):
             changes += added
