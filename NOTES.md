@@ -47,6 +47,8 @@ SPEC.md is a brief. These are the answers chosen where it's silent.
 14. No wager alters the computer's changes, its spoken suspicions, a hint, `try` or `history`.
 15. A game with my sign has the same six shops, windows and secret words that its seed gives without
     one.
+16. `You want` always names a nearest word, from the shop with my word in its window whenever that
+    shop has one.
 
 ## Other rules
 - The travelers never want the same word, though they may fight over the same sign.

@@ -33,6 +33,9 @@ On street 12, `tudor O to A before S` turns the first three shops into:
   and the higher total wins.
 - A hand's three words come from three differently spelled words of the six original signs, each two
   letters from the word that's wanted. You and Dr. Quill may still need the same word of a sign.
+- For each of your words, `You want` names a word of today's signs that's fewest letters from it.
+  Of several, it names the first at the shop with your word in its window, or if that has none, the
+  first on the street. Later in a game, or with your own sign, it may name one word twice.
 - A vowel becomes a vowel, and a consonant a consonant. Y is a consonant.
 - After a change such as O to A, the next one may neither change nor make an O or an A.
 - An era holds three changes, which replay in the order that they were left. Once the late eras are
@@ -129,13 +132,16 @@ These are proved, provided that the game doesn't crash or hang. Each says where 
   but that stock, and that she and the hint choose the best of the moves that are left.
 - **History.** `history` never prints a listed word. Masking puts a `*` for each letter of such a
   word, and alters nothing else.
+- **`You want`.** The word that's picked for one of yours is on today's signs, and no word there is
+  nearer. It's from a shop with your word in its window whenever such a shop has one that near.
+  Which of the rest wins a tie, and printing the line, are only tested.
 - **The end.** The game is over after twelve turns, and until then there's an allowed move. That her
   search always finds one is only tested.
 - **The score.** Each word's points, each traveler's total with and without wagers, and who wins are
   as the rules above say. Printing them is only tested.
 
 These are only tested too: how well she plays, that `--rival keen` is more spiteful than `gentle`,
-that a hint helps, what `try`, `history`, `clues` and the `You want` line show, reading commands and
+that a hint helps, what `try` and `clues` show, what else `history` shows, reading commands and
 options, the wording of every reply, the exit codes, and that nothing crashes. test/duels.py plays
 whole games against the built program on 40 streets, with and without `--sign`, asking questions and
 wagering between the moves, and works out every street, score, refusal, clue and wager for itself.

@@ -78,8 +78,11 @@ test "quitting, or running out of input, says goodbye and nothing more" with sce
     expect output.ends_with("\nYour move?\nYou slip home, and leave history unfinished.\n")
     expect transcript(moves) == output
 
-    // A word of hers may be on a sign by now, but nowhere else.
-    prose = output.lines().filter(line => not line.starts_with("|")).join("\n")
+    // Her CANE may be on a sign by now, and so be named as the way to my LIME, but nowhere else.
+    prose = output.lines()
+      .filter(line => not line.starts_with("|"))
+      .join("\n")
+      .replace("LIME (from CANE)", "LIME")
     expect not Game.new(7).targets(:computer).any(word => prose.contains(word))
   })
 }
@@ -89,14 +92,14 @@ test "the points that I'm told of are mine" with scenarios {
     // That makes my ELK, which is still up after her turn. Her CANE has earned just 1.
     expect transcript("roman o e before l\nroman d k after l\n").contains("""
       Round 3 of 6. You have 2 points.
-      You want ELK (it's up!), HUT (from GET), LIME (from HERE).
+      You want ELK (it's up!), HUT (from GET), LIME (from CANE).
       """)
   })
 }
 
 // What each `You want` line says, from the opening on.
-fn wants(options: Str, moves: [Str]) -> List<Text> {
-  transcript(moves.join("\n"), options)
+fn wants(options: Str, typed: [Str]) -> List<Text> {
+  transcript(typed.join("\n"), options)
     .lines()
     .filter_map(line => line.strip_prefix("You want ").map(rest => Text(rest)))
 }
@@ -115,6 +118,32 @@ test "of the nearest words, I'm sent to one at the shop with my word in its wind
       "MIST (from LOST), WEB (from GET), YARN (from FERN).",
       "MIST (from LIST), WEB (from GET), YARN (from BERN).",
     ]
+  })
+}
+
+test "I'm sent to the right shop as the signs change, even if that names a word twice"
+    with scenarios {
+  with_game(() => {
+    expect wants("--seed 61", [])[0] == "CORN (from FERN), FORK (from FOLD), LIME (from FINE)."
+    expect wants("--seed 3", ["v f t before i"])[1]
+      == "FIRE (from HARA), NEST (from FAST), PIE (from PAA)."
+    expect wants("--seed 12", [
+      "r q x before q", "r q x before q", "r q x before q", "n q x before q", "n q x before q",
+    ])[5] == "CAKE (from SAVA), PAW (from NOW), WASP (from RAFT)."
+    expect wants("--seed 1", ["v r p", "v c n before a"])[2]
+      == "CAKE (from SALE), CORN (from COLD), NAP (from NAK)."
+    expect wants("--seed 32 --rival keen", [
+      "v a e", "v e i before e", "t n h", "n a e at end", "n m g",
+    ])[5] == "HEN (from HIG), HUG (from HIG), PIE (from PEI)."
+    expect wants("--seed 4", [
+      "v b r before a", "v b r before u", "t u a", "n d g after n", "n m k before i",
+    ])[5] == "KING (it's up!), RAM (from BOR), RAT (from MOD)."
+    expect wants("--seed 71 --rival keen", ["v s l at start", "v l n", "n t l"])[3]
+      == "BELL (from BEDS), FORK (from FOND), POND (from FOND)."
+    expect wants("--seed 12 --sign 'Anna and Joe'", ["street"])[1]
+      == "CAKE (from SAVE), PAW (from NOW), WASP (from MAST)."
+    expect wants("--sign 'Mike Dean Hall' --rival keen --seed 509", ["v n r at end", "v l b"])[2]
+      == "BEAR (it's up!), ROAR (from DOOR), WIFE (from FONE)."
   })
 }
 

@@ -79,7 +79,7 @@ spec fn is_nearest(shown: [u8], word: Str, street: Street, moves: [Move]) -> Boo
   }
 }
 
-// The word of today's signs that a rumor is best made from.
+// The word of today's signs that a rumor is best made from. Any tie that's left goes to the first.
 pub fn Street.nearest(self, history: Timeline, rumor: Str) -> List<u8> {
   claim any shop in @shops { shop.words_after(history.moves).has(result) }
   claim is_nearest(result, rumor, self, history.moves)
@@ -95,7 +95,11 @@ pub fn Street.nearest(self, history: Timeline, rumor: Str) -> List<u8> {
     }
   }
 
-  words.nearest(history.replay(@original()), rumor) else panic("a rumor never goes out of reach")
+  fewest = @shops.filter_map(shop => words.distance(shop.sign(history), rumor)).min()
+    else panic("a rumor never goes out of reach")
+  tied = @shops.filter(shop => words.distance(shop.sign(history), rumor) == fewest)
+  chosen = tied.first_where(shop => shop.rumors.has(rumor)) else tied[0]
+  words.nearest(chosen.sign(history), rumor) else panic("its sign has a word that near")
 }
 
 pub fn Street.rumors(self) -> List<Text> { @shops.flat_map(shop => shop.rumors) }

@@ -43,6 +43,14 @@ fn street_of(signs: [Text]) -> Street {
   Street { shops: signs.map(original => Shop { trade: "shop", original, rumors: [] }) }
 }
 
+test "a tie for nearest goes to the first at the rumor's shop, or else the first on the street" {
+  (sign, expected) = each(("COT BAR HAT", "BAR"), ("COT", "MAD"), ("MILK", "MAD"))
+  var street = street_of(["HOT MAD CAT", sign, "FAN"])
+  street.shops[1].rumors = ["RAM"]
+  expect street.nearest(Timeline.new(), "RAM") == expected.bytes
+  expect street.nearest(timeline_of([visit(:roman, 'F', 'R')]), "RAM") == "RAN".bytes
+}
+
 test "two signs' words are one source if they're spelled alike" {
   hand: List<Text> = ["ARK", "FORK", "INK"]
   expect not street_of(["MIND THE FERN", "CUT AND COMB", "HEEL AND SOLE"])
