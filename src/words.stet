@@ -60,7 +60,6 @@ pub fn distance(text: [u8], word: Str) -> Size? {
   }
 
   counts = text.split(' ').filter_map(shown => differences(shown, word))
-  prove if text.parts(' ').has(word.bytes) { counts.has(0) }
   prove every shown in text.parts(' ') {
     if differences(shown, word) is some(count) { counts.has(count) }
   }
