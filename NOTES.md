@@ -1,27 +1,7 @@
 # Notes
 
 ## Open questions
-Two kinds of `--sign` have the form that the owner asked for, but would break a rule that must
-always hold. The rules were kept, so each is a bad option.
-- **May my sign have a word from the shop windows?** No. A secret word there would be up from the
-  start (rule 7), and the hands can't be dealt again (rule 15). All 18 are refused alike, since
-  refusing just the six secret ones would tell me the computer's (rule 8).
-- **May my sign have an unprintable word?** No, since no original sign may (rule 9). That turns away
-  a few real names that are on the list. If rule 9 is only meant for the game's own signs, this
-  refusal can go.
-
-SPEC.md is a brief. These are the answers chosen where it's silent.
-- **Which of two changes in one era replays first?** The one that was left first.
-- **What may a change do?** It turns one letter into another: everywhere, before or after a given
-  letter, or at the start or the end of a word. It never adds or drops a letter, and a vowel stays
-  a vowel and a consonant a consonant.
-- **May a change simply undo the last one?** No. The two letters of a change are off limits on the
-  next turn. Without that, self-play was mostly tit for tat.
-- **When does a word "appear"?** When it's a whole word on any sign.
-- **What does the computer know of my words at the start?** Only what I know of its words: they're
-  three of the 18 rumors in the shop windows, from three different shops.
-- **Who wins?** Whoever has more points after six rounds, from words and wagers together. README.md
-  has the scoring.
+None.
 
 ## Rules that must always hold
 1. Every sign, mine included, is exactly its original text, passed through all the changes in era
@@ -36,8 +16,8 @@ SPEC.md is a brief. These are the answers chosen where it's silent.
 7. The deal is fair: nobody starts with a word on the street, and each word can be made in two
    changes.
 8. The computer's words and score stay hidden until the end, and aren't shown if I quit.
-9. Neither the computer nor a hint ever turns a word on the street into an unprintable one, and
-   no original sign or rumor is one. `history` never prints one, in any era and whoever made it.
+9. Neither the computer nor a hint ever turns a word on any sign into one of the 114 unprintable
+   ones, and no original sign or rumor has one. `history` never prints one, whoever made it.
 10. No hand needs the same word of the signs twice.
 11. The hint doesn't depend on the rival's temper.
 12. A wager is final. Nobody makes one on a word that has been on a sign at the end of any turn, or
@@ -51,6 +31,10 @@ SPEC.md is a brief. These are the answers chosen where it's silent.
     shop has one.
 
 ## Other rules
+- A change turns one letter into another, and never adds or drops one.
+- A word appears when it's a whole word on any sign.
+- At the start, the computer knows of my words only what I know of its words: they're three of the
+  18 rumors in the shop windows, from three different shops.
 - The travelers never want the same word, though they may fight over the same sign.
 - If either hand would need the same word of the signs twice, both are dealt again, from the same
   street and rumors. Any other seed keeps its first deal.

@@ -40,6 +40,7 @@ On street 12, `tudor O to A before S` turns the first three shops into:
 - After a change such as O to A, the next one may neither change nor make an O or an A.
 - An era holds three changes, which replay in the order that they were left. Once the late eras are
   full, you have to work through the changes that are in them.
+- `hint` only suggests a change. It never bluffs or advises a wager.
 - Neither Dr. Quill nor a hint turns a word on today's signs into one of 114 slurs and obscenities:
   the 62 in src/manners.stet, and each of those that has four letters or more with an S added. No
   list can catch every rude word, so this one is final, and near spellings and other rude words can

@@ -1,4 +1,6 @@
 # Reviews
+The owner has answered every question in the two reviews below. README.md and NOTES.md have the
+rules as they now stand.
 
 ## 2027-01-08, at 9553815
 No bug found.
