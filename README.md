@@ -133,9 +133,10 @@ These are proved, provided that the game doesn't crash or hang. Each says where 
   but that stock, and that she and the hint choose the best of the moves that are left.
 - **History.** `history` never prints a listed word. Masking puts a `*` for each letter of such a
   word, and alters nothing else.
-- **`You want`.** The word that's picked for one of yours is on today's signs, and no word there is
-  nearer. It's from a shop with your word in its window whenever such a shop has one that near.
-  Which of the rest wins a tie, and printing the line, are only tested.
+- **`You want`.** The word that's picked for one of yours is on today's signs, and is as near as
+  any there of the same length with its vowels in the same places, since no other could become
+  yours. It's from a shop with your word in its window whenever such a shop has one that near. Which
+  of the rest wins a tie, and printing the line, are only tested.
 - **The end.** The game is over after twelve turns, and until then there's an allowed move. That her
   search always finds one is only tested.
 - **The score.** Each word's points, each traveler's total with and without wagers, and who wins are
