@@ -1,5 +1,6 @@
 import ./guess
 import ./helpers { visit }
+import ./sample_duels { SampleDuel }
 
 test "a duel reaches its end even if I wear the vowels away" {
   var game = Game.new(u32(each(1..=3)))
@@ -22,9 +23,13 @@ test "a duel reaches its end even if I wear the vowels away" {
   expect game.is_over()
 }
 
-fn game_after(seed: u32, rival: Temper, lines: [Str]) -> Game {
-  var game = Game.new(seed)
-  for line in lines { _ = answer(edit game, command.parse(line), rival) }
+// The game once this rival has answered the sample's first moves, and then any further lines.
+fn answered(sample: SampleDuel, rival: Temper, rounds: Size, then: [Text] = []) -> Game {
+  var game = Game.new(sample.seed)
+  for line in sample.first_moves(rounds) + then {
+    _ = answer(edit game, command.parse(line), rival)
+  }
+
   game
 }
 
@@ -38,35 +43,38 @@ fn suspicion(game: Game, word: Str) -> Int? {
 }
 
 test "a gentle rival wagers at 60%, and not below" {
-  sure = game_after(1, :gentle, ["victorian R to P"])
+  sure = answered(sample_duels.won_on_wagers, :gentle, rounds: 1)
   expect suspicion(sure, "NAP") == 60 and her_wagers(sure) == ["NAP in round 1"]
-  unsure = game_after(92, :gentle, ["roman L to Z", "victorian T to C at start"])
+  unsure = answered(sample_duels.won_by_bluffing, :gentle, rounds: 2)
   expect suspicion(unsure, "COD") == 58 and her_wagers(unsure) == ["MAZE in round 1"]
 }
 
 test "a keen rival wagers at 50%, and not below" {
-  sure = game_after(4242, :keen, ["victorian A to I"])
+  sure = answered(SampleDuel { seed: 4242, lines: ["victorian A to I"] }, :keen, rounds: 1)
   expect suspicion(sure, "INK") == 50 and her_wagers(sure) == ["INK in round 1"]
-  unsure = game_after(4, :keen, ["victorian B to R before A"])
+  unsure = answered(sample_duels.drawn_on_wagers, :keen, rounds: 1)
   expect suspicion(unsure, "RAT") == 48 and her_wagers(unsure).is_empty()
 }
 
 test "of two words that she suspects alike, she wagers on the first in the windows" {
-  game = game_after(32, :keen, ["victorian A to E"])
+  game = answered(sample_duels.lost_on_wagers, :keen, rounds: 1)
   expect suspicion(game, "PIE") == suspicion(game, "HEN")
   expect her_wagers(game) == ["PIE in round 1"]
 }
 
 test "she doesn't wager on a word of her own" {
-  game = game_after(71, :keen, ["victorian S to L at start"])
+  game = answered(sample_duels.won_after_a_false_lead, :keen, rounds: 1)
   expect suspicion(game, "LAVA") == 61 and game.targets(:computer).has("LAVA")
   expect her_wagers(game).is_empty()
 }
 
 test "a move that's refused or only tried gives her no chance to wager" {
-  expect her_wagers(game_after(1, :keen, ["try victorian R to P"])).is_empty()
+  sample = sample_duels.won_on_wagers
+  expect her_wagers(answered(sample, :keen, rounds: 0, then: ["try {sample.lines[0]}"])).is_empty()
 
   // She's ready to wager on HEN as soon as she may.
-  game = game_after(32, :keen, ["victorian A to E", "roman B to B", "try roman Q to X"])
+  game = answered(sample_duels.lost_on_wagers, :keen, rounds: 1, then: [
+    "roman B to B", "try roman Q to X",
+  ])
   expect her_wagers(game) == ["PIE in round 1"]
 }

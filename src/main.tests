@@ -1,6 +1,7 @@
 // These tests run the real main on a simulated machine.
 import server/scenarios { CommandResult, becomes_true, run_command, start_command }
-import ./end_to_end/session { check_replies, play }
+import ./end_to_end/session { check_replies, play, replay, replay_moves }
+import ./sample_duels
 
 with scenarios
 
@@ -98,18 +99,15 @@ test "I'm sent to the right shop as the signs change, even if that names a word 
   expect play("--seed 61").wants()[0] == "CORN (from FERN), FORK (from FOLD), LIME (from FINE)."
   expect play("--seed 3", ["v f t before i"]).wants()[1]
     == "FIRE (from HARA), NEST (from FAST), PIE (from PAA)."
-  expect play("--seed 12", [
-    "r q x before q", "r q x before q", "r q x before q", "n q x before q", "n q x before q",
-  ]).wants()[5] == "CAKE (from SAVA), PAW (from NOW), WASP (from RAFT)."
-  expect play("--seed 1", ["v r p", "v c n before a"]).wants()[2]
+  expect replay_moves(sample_duels.passed_throughout, rounds: 5).wants()[5]
+    == "CAKE (from SAVA), PAW (from NOW), WASP (from RAFT)."
+  expect replay_moves(sample_duels.won_on_wagers, rounds: 2).wants()[2]
     == "CAKE (from SALE), CORN (from COLD), NAP (from NAK)."
-  expect play("--seed 32 --rival keen", [
-    "v a e", "v e i before e", "t n h", "n a e at end", "n m g",
-  ]).wants()[5] == "HEN (from HIG), HUG (from HIG), PIE (from PEI)."
-  expect play("--seed 4", [
-    "v b r before a", "v b r before u", "t u a", "n d g after n", "n m k before i",
-  ]).wants()[5] == "KING (it's up!), RAM (from BOR), RAT (from MOD)."
-  expect play("--seed 71 --rival keen", ["v s l at start", "v l n", "n t l"]).wants()[3]
+  expect replay_moves(sample_duels.lost_on_wagers, rounds: 5).wants()[5]
+    == "HEN (from HIG), HUG (from HIG), PIE (from PEI)."
+  expect replay_moves(sample_duels.drawn_on_wagers, rounds: 5).wants()[5]
+    == "KING (it's up!), RAM (from BOR), RAT (from MOD)."
+  expect replay_moves(sample_duels.won_after_a_false_lead, rounds: 3).wants()[3]
     == "BELL (from BEDS), FORK (from FOND), POND (from FOND)."
   expect play("--seed 12 --sign 'Anna and Joe'", ["street"]).wants()[1]
     == "CAKE (from SAVE), PAW (from NOW), WASP (from MAST)."
@@ -297,33 +295,20 @@ test "a refused wager is told why, and costs nothing" {
 }
 
 test "I get three wagers in a game" {
-  check_replies("--seed 12", [
-    ("wager FORK", "Your wager on FORK is sealed."),
-    ("roman Q to X before Q", "Your wagers: FORK."),
-    ("wager POND", "Your wager on POND is sealed."),
-    ("roman Q to X before Q", "Your wagers: FORK, POND."),
-    ("wager WAND", "Your wager on WAND is sealed."),
-    ("wager SALT", "You have made all 3 of your wagers."),
-    ("roman Q to X before Q", "Your wagers: FORK, POND, WAND."),
-    ("wager SALT", "You have made all 3 of your wagers."),
-  ])
+  // I wager on FORK, POND and WAND, a round apart. Then I try SALT in that round and the next.
+  said = replay(sample_duels.passed_throughout).replies
+  expect said[0] == "Your wager on FORK is sealed."
+  expect said[1].contains("\nYour wagers: FORK.\n")
+  expect said[2] == "Your wager on POND is sealed."
+  expect said[3].contains("\nYour wagers: FORK, POND.\n")
+  expect said[4] == "Your wager on WAND is sealed."
+  expect said[5] == "You have made all 3 of your wagers."
+  expect said[6].contains("\nYour wagers: FORK, POND, WAND.\n")
+  expect said[7] == "You have made all 3 of your wagers."
 }
 
 test "wrong wagers can leave me below zero" {
-  lines: List<Text> = [
-    "wager FORK",
-    "roman Q to X before Q",
-    "wager POND",
-    "roman Q to X before Q",
-    "wager WAND",
-    "wager SALT",
-    "roman Q to X before Q",
-    "wager SALT",
-    "norman Q to X before Q",
-    "norman Q to X before Q",
-    "norman Q to X before Q",
-  ]
-  expect play("--seed 12", lines).ending() == """
+  expect replay(sample_duels.passed_throughout).ending() == """
     You wanted CAKE (0), PAW (0), WASP (0): 0 points.
     Dr. Quill wanted LARD (11), RAFT (7), WAX (0): 18 points.
     You wagered on FORK (-2), POND (-2), WAND (-2).
@@ -334,18 +319,7 @@ test "wrong wagers can leave me below zero" {
 }
 
 test "my wagers win a game that the words would draw" {
-  lines: List<Text> = [
-    "victorian R to P",
-    "wager YAK",
-    "victorian C to N before A",
-    "tudor H to C before E",
-    "wager VEST",
-    "norman R to P at end",
-    "norman B to N before A",
-    "clues",
-    "roman A to U",
-  ]
-  expect play("--seed 1", lines).ending() == """
+  expect replay(sample_duels.won_on_wagers).ending() == """
     You wanted CAKE (0), CORN (0), NAP (3): 3 points.
     Dr. Quill wanted FIRE (0), VEST (0), YAK (3): 3 points.
     You wagered on YAK (+2), VEST (+2).
@@ -356,15 +330,7 @@ test "my wagers win a game that the words would draw" {
 }
 
 test "her wagers win a game that the words would lose" {
-  lines: List<Text> = [
-    "victorian A to E",
-    "victorian E to I before E",
-    "tudor N to H",
-    "norman A to E at end",
-    "norman M to G",
-    "roman N to C",
-  ]
-  expect play("--seed 32 --rival keen", lines).ending() == """
+  expect replay(sample_duels.lost_on_wagers).ending() == """
     You wanted HEN (0), HUG (0), PIE (4): 4 points.
     Dr. Quill wanted BIRD (1), CAKE (0), DAFT (0): 1 point.
     You made no wagers.
@@ -375,18 +341,7 @@ test "her wagers win a game that the words would lose" {
 }
 
 test "wagers can make a draw, and she's too late for a word that I've just made" {
-  lines: List<Text> = [
-    "victorian B to R before A",
-    "wager BULL",
-    "victorian B to R before U",
-    "wager CANE",
-    "tudor U to A",
-    "wager RING",
-    "norman D to G after N",
-    "norman M to K before I",
-    "roman F to W before I",
-  ]
-  expect play("--seed 4", lines).ending() == """
+  expect replay(sample_duels.drawn_on_wagers).ending() == """
     You wanted KING (3), RAM (0), RAT (0): 3 points.
     Dr. Quill wanted BULL (0), CANE (0), RING (5): 5 points.
     You wagered on BULL (+2), CANE (+2), RING (+2).
@@ -397,18 +352,7 @@ test "wagers can make a draw, and she's too late for a word that I've just made"
 }
 
 test "she passes over her own word, and wagers on the next that she suspects" {
-  lines: List<Text> = [
-    "victorian S to L at start",
-    "victorian L to N",
-    "wager FEET",
-    "norman T to L",
-    "wager FEZ",
-    "norman O to E",
-    "norman E to O",
-    "clues",
-    "roman N to K",
-  ]
-  expect play("--seed 71 --rival keen", lines).ending() == """
+  expect replay(sample_duels.won_after_a_false_lead).ending() == """
     You wanted BELL (0), FORK (1), POND (0): 1 point.
     Dr. Quill wanted FEET (1), FEZ (0), LAVA (1): 2 points.
     You wagered on FEET (+2), FEZ (+2).
@@ -419,18 +363,7 @@ test "she passes over her own word, and wagers on the next that she suspects" {
 }
 
 test "bluffs cost her the game" {
-  lines: List<Text> = [
-    "roman L to Z",
-    "wager MIST",
-    "victorian T to C at start",
-    "roman D to M after A",
-    "wager LOVE",
-    "tudor E to O",
-    "wager PAW",
-    "norman F to C before E",
-    "norman H to B before A",
-  ]
-  expect play("--seed 92 --rival keen", lines).ending() == """
+  expect replay(sample_duels.won_by_bluffing).ending() == """
     You wanted CORN (0), DOVE (0), YAK (0): 0 points.
     Dr. Quill wanted FIRE (3), LOVE (0), PAW (0): 3 points.
     You wagered on MIST (-2), LOVE (+2), PAW (+2).
@@ -459,24 +392,21 @@ test "a clue marks a word that has closed since, and may list nothing" {
     Round 2: SEAL (too late)
     Round 3: FAWN
     """
-  moves: List<Text> = [
-    "v r p", "v c n before a", "t h c before e", "n r p at end", "n b n before a",
-  ]
-  expect play("--seed 1", moves + ["clues"]).replies[5] == """
+  expect replay_moves(sample_duels.won_on_wagers, rounds: 5, then: ["clues"]).replies[5] == """
     Round 1: YAK (too late)
     Round 2: YAK (too late)
     Round 3: VEST
     Round 4: nothing
     Round 5: YAK (too late)
     """
-  against_keen: List<Text> = ["v s l at start", "v l n", "n t l", "n o e", "n e o"]
-  expect play("--seed 71 --rival keen", against_keen + ["clues"]).replies[5] == """
-    Round 1: LAVA (too late)
-    Round 2: FEET (too late)
-    Round 3: FEZ
-    Round 4: FEET (too late)
-    Round 5: FEZ
-    """
+  expect replay_moves(sample_duels.won_after_a_false_lead, rounds: 5, then: ["clues"]).replies[5]
+    == """
+      Round 1: LAVA (too late)
+      Round 2: FEET (too late)
+      Round 3: FEZ
+      Round 4: FEET (too late)
+      Round 5: FEZ
+      """
 }
 
 test "my shop is alone on a third row, in the opening, try, street and history" {
@@ -596,4 +526,11 @@ test "without --seed, my sign gets a street that takes it, and that the title br
     expect fresh.output.contains("|    BARN FAWN WINK    |")
     expect play("{option} --seed {fresh.seed()}").output == fresh.output
   }
+}
+
+test "a whole game reads the same when its moves are typed in short" {
+  sample = each(sample_duels.all)
+  var short = sample.lines.join("\n").lower_ascii().replace(" to ", " ")
+  for era in ["roman", "norman", "tudor", "victorian"] { short = short.replace(era, era[..1]) }
+  expect play(sample.options(), short.lines().map(line => Text(line))) == replay(sample)
 }

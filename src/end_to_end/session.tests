@@ -1,5 +1,6 @@
 // How the end-to-end tests play the game: by its options and the lines that a player would type.
 import ../main
+import ../sample_duels { SampleDuel }
 
 pub data Session {
   output: Text,         // all that was printed
@@ -12,6 +13,13 @@ pub fn play(options: Str, lines: [Text] = []) -> Session {
   expect outcome.exit_code == 0 and outcome.stderr == ""
   replies = outcome.stdout.split_text("Your move?\n").list()[1..].map(reply => Text(reply.trim()))
   Session { output: outcome.stdout, replies }
+}
+
+pub fn replay(sample: SampleDuel) -> Session { play(sample.options(), sample.lines) }
+
+// Plays just the sample's first moves, with no wagers, and then any further lines.
+pub fn replay_moves(sample: SampleDuel, rounds: Size, then: [Text] = []) -> Session {
+  play(sample.options(), sample.first_moves(rounds) + then)
 }
 
 // Plays the first of each pair, and expects the second as whole lines somewhere in its reply.
