@@ -39,10 +39,18 @@ test "it prompts before it reads, and stops when told" {
   })
 }
 
-test "a bad option is refused" {
-  for options in ["--seed -1", "--seed 4294967296", "--rival cruel"] {
-    expect run(options).exit_code == 2
+test "a bad option is refused by name" {
+  for (option, value) in [("--seed", "-1"), ("--seed", "4294967296"), ("--rival", "cruel")] {
+    outcome = run("{option} {value}")
+    expect outcome.exit_code == 2 and outcome.stdout == "" and outcome.stderr.contains(option)
   }
+}
+
+test "the largest seed deals a game" {
+  largest = play("--seed 4294967295", ["help", "?"])
+  expect largest.seed() == "4294967295"
+  expect largest.wants() == ["CANE (from HARE), JOKE (from SORE), TENT (from BEST)."]
+  expect largest.replies[..2] == [narration.help, narration.help]
 }
 
 test "each run has a new street, which the seed in its title brings back" {

@@ -4,12 +4,42 @@ import ../game { Game }
 import ../main
 import ../narration
 import ../sample_duels
-import ./session { play, replay }
+import ./session { check_replies, play, replay }
 
 with scenarios
 
 test "the rules are printed at the start, and again on request" {
   expect play("--seed 7", ["help", "?"]).output.count(narration.help) == 3
+}
+
+test "a line that can't be read is told which part is wrong" {
+  no_era = "Begin with an era, as in: tudor O to A before T. Or type help."
+  bad_letters = "After the era, name two letters, as in: O to A."
+  bad_context = "After the two letters, stop, or add one of: before T, after T, at start, at end."
+  check_replies("--seed 12", [
+    ("", no_era),
+    ("T to D", no_era),
+    ("quit now", no_era),
+    ("tudor O", bad_letters),
+    ("tudor OO to A", bad_letters),
+    ("tudor O to A at noon", bad_context),
+    ("try tudor O to A before", bad_context),
+    ("street", play("--seed 12", ["street"]).replies[0]),
+  ])
+}
+
+test "a move that's refused, whether played or tried, is told the rule that it breaks" {
+  room = "Room, oldest first: Roman 3, Norman 3, Tudor 2, Victorian 0. Watched: H and S."
+  check_replies("--seed 4242", [
+    ("victorian A to I", "Suddenly every R before N becomes W."),
+    ("victorian D to K after N", room),
+    ("tudor O to O", "That's the same letter. Pick a different one for it to become."),
+    ("tudor O to Y", "That would never catch on. Vowels (AEIOU) only trade with vowels."),
+    ("try tudor T to S", "The scribes are watching S this turn. Try another letter."),
+    ("victorian O to E", "The Victorian era is full. Visit another."),
+    ("try victorian O to E", "The Victorian era is full. Visit another."),
+    ("street", room),
+  ])
 }
 
 test "mistakes, refusals, previews and questions cost nothing" {
@@ -30,6 +60,17 @@ test "a whole game reads the same when its moves are typed in short" {
   var short = sample.lines.join("\n").lower_ascii().replace(" to ", " ")
   for era in ["roman", "norman", "tudor", "victorian"] { short = short.replace(era, era[..1]) }
   expect play(sample.options(), short.lines().map(line => Text(line))) == replay(sample)
+}
+
+test "a command may be in either case, and a move may have an arrow" {
+  loose = play("--seed 12", ["TRY t o a before s", "t o>a before s", "  V L->W BEFORE A ", "QUIT"])
+  expect loose == play("--seed 12", [
+    "try tudor O to A before S",
+    "tudor O to A before S",
+    "victorian L to W before A",
+    "quit",
+  ])
+  expect loose.wants()[2] == "CAKE (from SAVA), PAW (from NOW), WASP (from WAST)."
 }
 
 test "the last line needs no newline" {

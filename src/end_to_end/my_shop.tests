@@ -64,6 +64,13 @@ test "a word that I build on my sign is suspected, hinted at and scored" {
     """)
 }
 
+test "a word that's on my sign and another scores once" {
+  said =
+    play("--seed 7 --sign 'Old Tom'", ["roman O to E before L", "roman D to K after L"]).replies
+  expect ["GOOD ELK MAPS", "ELK TOM"].all(sign => said[1].count(sign) == 2)
+  expect said[1].contains("Round 3 of 6. You have 2 points.\n")
+}
+
 test "Dr. Quill builds a word on my sign, which shows in the clues and closes it" {
   check_replies("--sign 'Mike Dean Hall' --rival keen --seed 509", [
     ("victorian N to R at end", "|    MOKE DEAR HALL    |\n|-----^----------------|"),
@@ -87,6 +94,7 @@ test "a sign that can't be used is a bad option, and is told why" {
     ("Cake shop", "can't have CAKE, which is in a shop window with this seed"),
     ("Lard shop", "can't have LARD, which is in a shop window with this seed"),
     ("Fork shop", "can't have FORK, which is in a shop window with this seed"),
+    ("the Pond", "can't have POND, which is in a shop window with this seed"),
   ] {
     outcome = main.run("--seed 12 --sign \"{typed}\"")
     expect outcome.exit_code == 2 and outcome.stdout == ""
