@@ -1,7 +1,11 @@
-import ./helpers { idle, other_idle, small_street, timeline_of, visit }
+import ./helpers { idle, other_idle, passes_after, small_street, timeline_of, visit }
 import ./words
 
-fn game_after(moves: [Move]) -> Game {
+// Each of these seeds first deals a hand with both ARK and INK, which can only come from AND.
+const seeds_dealt_again: List<u32> = [544, 787, 202, 221, 1086]
+
+// A game on the small street, with these moves already in its history.
+fn small_game(moves: [Move]) -> Game {
   Game {
     street: small_street(),
     history: timeline_of(moves),
@@ -27,7 +31,7 @@ test "each traveler is dealt three rumors of their own, from three shops" (seed:
 }
 
 test "a seed that's dealt again keeps its street, and the other rules of the deal" {
-  seed: u32 = each(544, 787, 202, 221, 1086)
+  seed = each(seeds_dealt_again)
   var rng = random.new(seed)
   expect Game.new(seed).street == Street.generate(edit rng)
   check_deal(seed)
@@ -53,7 +57,7 @@ test "neither a word's place in the windows nor my own hand tells me who wants i
 }
 
 test "a visit to a full era is refused, and keeps the turn" {
-  var game = game_after([idle(:tudor), other_idle(:tudor), idle(:tudor)])
+  var game = small_game([idle(:tudor), other_idle(:tudor), idle(:tudor)])
   expect game.play(other_idle(:tudor)) fails :era_is_full(:tudor)
   expect game.next_traveler() == :computer
   game.play(other_idle(:roman))
@@ -61,24 +65,20 @@ test "a visit to a full era is refused, and keeps the turn" {
 }
 
 test "a word earns a point after each turn, and three after the last" {
-  var game = game_after([visit(:roman, 'F', 'B'), visit(:roman, 'M', 'W')])
+  var game = small_game([visit(:roman, 'F', 'B'), visit(:roman, 'M', 'W')])
   expect game.leader() is none
   game.play(visit(:norman, 'E', 'A', :before('R')))
   game.play(visit(:norman, 'D', 'K'))
   expect (game.points("BARN"), game.points("WINK"), game.points("YAK")) == (2, 1, 0)
 
-  while not game.is_over() {
-    game.play(idle(game.history.open_eras()[0]))
-    game.play(other_idle(game.history.open_eras()[0]))
-  }
-
+  for move in passes_after(game.history.moves) { game.play(move) }
   expect game.history.moves.size == 12
   expect (game.score(:human), game.score(:computer)) == (12, 11)
   expect game.leader() == :human
 }
 
 test "a word scores for its owner whoever made it, and keeps its points when it's undone" {
-  game = game_after([
+  game = small_game([
     visit(:tudor, 'M', 'W'),
     idle(:norman),
     visit(:tudor, 'D', 'K'),
@@ -103,7 +103,7 @@ test "the computer plays the same whatever words the human holds" {
 }
 
 test "nobody is dealt both ARK and INK, which can only come from AND" {
-  game = Game.new(each(544, 787, 202, 221, 1086))
+  game = Game.new(each(seeds_dealt_again))
   for traveler in Traveler.all {
     expect not ["ARK", "INK"].all(word => game.targets(traveler).has(word))
   }
@@ -149,8 +149,8 @@ test "my sign alters none of a seed's shops, windows or words" (seed: u32) {
 }
 
 test "my sign doesn't save a hand from being dealt again" {
-  // The first deal has a hand with both ARK and INK, and END would be a second source for INK.
-  check_deal_with_sign(each(544, 787, 202, 221, 1086), "Book End")
+  // END would be a second source for INK.
+  check_deal_with_sign(each(seeds_dealt_again), "Book End")
 }
 
 test "my sign may have no word from the windows, whoever wants it" (seed: u32) {

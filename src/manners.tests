@@ -1,11 +1,9 @@
-import ./helpers { small_street, timeline_of, visit }
+import ./helpers { small_street, street_of, timeline_of, visit }
 import ./own_sign
-import ./street { Shop }
 import ./timeline { Era }
 
 fn permits_on(signs: [Text], moves: [Move], move: Move) -> Bool {
-  street = Street { shops: signs.map(original => Shop { trade: "shop", original, rumors: [] }) }
-  permits(street, timeline_of(moves), move)
+  permits(street_of(signs), timeline_of(moves), move)
 }
 
 test "the list is 114 different words of capitals" {

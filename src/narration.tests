@@ -1,15 +1,14 @@
-import ./helpers { idle, other_idle, small_street, timeline_of, visit }
+import ./helpers { idle, passes_after, small_street, street_of, timeline_of, visit }
 import ./manners
-import ./street { Shop }
 
-fn game_after(moves: [Move]) -> Game {
+fn seed_7_after(moves: [Move]) -> Game {
   var game = Game.new(7)
   for move in moves { game.play(move) }
   game
 }
 
 test "a turn and the history both tell of a canceled change" {
-  game = game_after([visit(:tudor, 'R', 'W', :before('N')), visit(:roman, 'N', 'M', :after('R'))])
+  game = seed_7_after([visit(:tudor, 'R', 'W', :before('N')), visit(:roman, 'N', 'M', :after('R'))])
   expect last_turn(game.street, game.history).starts_with("""
     Dr. Quill visited the Roman era, in 120. A stonecutter's chisel slips.
     Suddenly every N after R becomes M.
@@ -30,7 +29,7 @@ test "history masks every unprintable word, in the era that made it and in each 
   word = each(manners.unprintable)
   era = each(Era.all)
   near_miss = "Q{word[1..].utf8_lossy()}"
-  street = Street { shops: [Shop { trade: "shop", original: "THE {near_miss}", rumors: [] }] }
+  street = street_of(["THE {near_miss}"])
   story = chronicle(street, timeline_of([visit(era, 'Q', word[0])]))
   stars = "*".repeat(word.size)
   expect story.contains("\n    {near_miss} > {stars}\n")
@@ -43,7 +42,7 @@ test "a refusal names the letter or the era" {
 }
 
 test "she names her three strongest suspicions, strongest first, and no weak ones" {
-  game = game_after([
+  game = seed_7_after([
     visit(:victorian, 'N', 'M'),
     visit(:victorian, 'I', 'A'),
     visit(:victorian, 'D', 'K', :at_end),
@@ -69,15 +68,7 @@ test "a clue lists words in window order, and leaves out mine" {
 }
 
 // The ending of a game in which both travelers pass after these rounds.
-fn ending_after(moves: [Move]) -> Text {
-  var game = game_after(moves)
-  while not game.is_over() {
-    game.play(idle(game.history.open_eras()[0]))
-    game.play(other_idle(game.history.open_eras()[0]))
-  }
-
-  ending(game)
-}
+fn ending_after(moves: [Move]) -> Text { ending(seed_7_after(moves + passes_after(moves))) }
 
 test "the ending tells of a win, a loss or a draw" {
   expect ending_after([visit(:roman, 'O', 'E'), visit(:roman, 'D', 'K')]) == """

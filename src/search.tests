@@ -1,5 +1,5 @@
 import ./game { Game }
-import ./helpers { idle, other_idle, small_street, timeline_of, visit }
+import ./helpers { idle, passes_after, small_street, timeline_of, visit }
 import ./own_sign
 import ./street { Shop }
 
@@ -64,18 +64,17 @@ test "when any letter would spoil a word, it picks one that reads well" {
 }
 
 test "a gentle search works toward its own word, until it's too late to finish it" {
-  var moves: List<Move> = [
+  make_barn: List<Move> = [
     visit(:roman, 'F', 'B'),
     idle(:roman),
     visit(:roman, 'E', 'A', :before('R')),
   ]
-  while moves.size < 11 {
-    expect words.distance(after_reply(moves, "DOG", :gentle), "DOG") == 1
-    moves.push(idle(timeline_of(moves).open_eras()[0]))
-    moves.push(other_idle(timeline_of(moves).open_eras()[0]))
+  moves = make_barn + passes_after(make_barn)
+  for turns in [3, 5, 7, 9] {
+    expect words.distance(after_reply(moves[..turns], "DOG", :gentle), "DOG") == 1
   }
 
-  expect not words.shows(after_reply(moves, "DOG", :gentle), "BARN")
+  expect not words.shows(after_reply(moves[..11], "DOG", :gentle), "BARN")
 }
 
 test "it has a move to make with just one vowel and one consonant left" (moves: List<Move>) {

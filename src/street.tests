@@ -1,4 +1,4 @@
-import ./helpers { timeline_of, visit }
+import ./helpers { street_of, timeline_of, visit }
 import ./rules
 import ./spelling { Context }
 
@@ -37,10 +37,6 @@ test "a word counts on any shop's sign" {
     timeline_of([visit(:roman, 'U', 'A'), visit(:norman, 'N', 'R'), visit(:tudor, 'S', 'N')])
   expect florist.sign(history) == "MIRD THE FERR".bytes
   expect street.shows(history, "BARN") and not street.shows(Timeline.new(), "BARN")
-}
-
-fn street_of(signs: [Text]) -> Street {
-  Street { shops: signs.map(original => Shop { trade: "shop", original, rumors: [] }) }
 }
 
 test "a tie for nearest goes to the first at the rumor's shop, or else the first on the street" {
