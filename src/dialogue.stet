@@ -4,7 +4,8 @@ import ./game { Game, look_alike }
 import ./manners
 import ./narration
 import ./rules
-import ./search { Temper }
+import ./search
+import ./temper { Temper }
 import ./timeline { Move, Traveler }
 import ./wagers { Wager }
 

@@ -2,8 +2,9 @@
 import random
 import ./own_sign { OwnSign }
 import ./rules
-import ./search { Temper }
+import ./search
 import ./street { Street, is_up, targets_each }
+import ./temper { Temper }
 import ./timeline { Move, Timeline, Traveler, total_turns, traveler_on }
 import ./wagers { Wager, has_been_up, stake }
 

@@ -6,8 +6,8 @@ import ./dialogue
 import ./game { Game, seed_suits }
 import ./narration
 import ./own_sign { OwnSign }
-import ./search { Temper }
 import ./street { HeadStart }
+import ./temper { Temper }
 
 // A seed that's picked for the player is short enough to pass on to a friend.
 const fresh_seeds = 1_000_000

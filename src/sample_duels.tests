@@ -1,5 +1,5 @@
 // Whole duels that several tests replay, each in full or just as far as it needs.
-import ./search { Temper }
+import ./temper { Temper }
 
 pub data SampleDuel { seed: u32, rival: Temper = :gentle, lines: List<Text> }
 

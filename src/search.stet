@@ -5,14 +5,9 @@ import ./manners
 import ./rules
 import ./spelling { Change, Context, Letter, neighbors }
 import ./street { Street }
+import ./temper { Temper }
 import ./timeline { Era, Move, Timeline, total_turns, traveler_on }
 import ./words
-
-// `spite` is how much spoiling an opponent's word is worth, as a percentage of making one's own.
-pub table Temper | spite: Int | percent_worth_wagering: Int {
-  gentle         | 25         | 60
-  keen           | 100        | 50
-}
 
 // Each letter in the text, with each context that would reach it there.
 fn sites(text: [u8]) -> Set<(Letter, Context)> {

@@ -1,8 +1,8 @@
 // Sealed bets that the opponent wants a word. Nothing here is given the opponent's words or wagers,
 // so neither a refusal nor the computer's choice can depend on them.
 import ./guess
-import ./search { Temper }
 import ./street { Street, is_up }
+import ./temper { Temper }
 import ./timeline { Move, Timeline }
 
 pub const wagers_each = 3

@@ -1,6 +1,6 @@
 // Unprintable words: she and the hint spell none, and `history` masks them.
 import server/scenarios
-import ../search { Temper }
+import ../temper { Temper }
 import ./session { check_replies, play }
 
 with scenarios
