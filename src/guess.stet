@@ -25,8 +25,8 @@ fn possible_hands(street: Street) -> List<Hand> {
 }
 
 // The timeline just after each of the traveler's changes. That's all that a guess is made from.
-fn clues(traveler: Traveler, history: Timeline) -> List<Timeline> {
-  claim result.map(clue => clue.moves[..]) == after_each_change(traveler, history.moves)
+fn evidence(traveler: Traveler, history: Timeline) -> List<Timeline> {
+  claim result.map(after => after.moves[..]) == after_each_change(traveler, history.moves)
 
   var found = List<Timeline>()
   for turn in 0..history.moves.size {
@@ -53,9 +53,10 @@ fn last_progress(street: Street, history: Timeline) -> List<Int> {
 }
 
 // For each of the traveler's changes, the rumors that it brought nearer, in the street's order.
+// The `clues` command shows these.
 pub fn brought_nearer(traveler: Traveler, street: Street, history: Timeline) -> List<List<Text>> {
-  clues(traveler, history).map(clue => {
-    progress = last_progress(street, clue)
+  evidence(traveler, history).map(after => {
+    progress = last_progress(street, after)
     var nearer = List<Text>()
     for at, rumor in street.rumors() {
       if progress[at] > 0 { nearer.push(rumor) }
@@ -77,11 +78,11 @@ table likelihood(progress: Int) -> Int {
 // The chance that the traveler wants each of the street's rumors, in the street's order.
 pub fn suspects(traveler: Traveler, street: Street, history: Timeline) -> List<Suspect>
     uses nothing {
-  weigh(street, clues(traveler, history))
+  weigh(street, evidence(traveler, history))
 }
 
 fn weigh(street: Street, seen: [Timeline]) -> List<Suspect> {
-  steps = seen.map(clue => last_progress(street, clue))
+  steps = seen.map(after => last_progress(street, after))
   rumors = street.rumors()
   var weights = List.filled(rumors.size, 0), total = 0
   for hand in possible_hands(street) {
@@ -97,7 +98,7 @@ fn weigh(street: Street, seen: [Timeline]) -> List<Suspect> {
   })
 }
 
-// The opponent's change is no clue: whatever it is, the guess about a traveler stays as it was.
+// The opponent's change is no evidence: whatever it is, the guess about a traveler stays as it was.
 pub proof fn only_their_changes_count(traveler: Traveler, street: Street, history: Timeline) {
   require history.moves.size > 0 and traveler_on(history.moves.size - 1) != traveler
   claim if suspects(traveler, street, history.before_last_turn()) returns earlier

@@ -26,11 +26,11 @@ test "a step away from a word makes it less likely" {
   expect chance_of("DEER", [visit(:roman, 'E', 'U', :before('L'))]) < 33
 }
 
-test "the computer's own changes are no clue to the human's words" {
+test "the computer's own changes are no evidence of the human's words" {
   expect chance_of("BARN", [idle(:tudor), visit(:roman, 'F', 'B')]) == 33
 }
 
-test "a change that works by feeding a later one is a clue too" {
+test "a change that works by feeding a later one is evidence too" {
   expect chance_of("BARN", [idle(:norman), visit(:tudor, 'X', 'B'), visit(:roman, 'F', 'X')]) > 70
 }
 

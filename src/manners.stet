@@ -13,11 +13,11 @@ const hidden_list = """
 
 fn rot13(word: [u8]) -> List<u8> { word.map(letter => 'A' + (letter - 'A' + 13) % 26) }
 
-const listed: List<List<u8>> = hidden_list.words().map(word => rot13(word))
+const base_words: List<List<u8>> = hidden_list.words().map(word => rot13(word))
 
-// A listed word of four letters or more also counts with an S at its end.
+// All 114: each base word, and each one of four letters or more with an S at its end.
 pub const unprintable: List<List<u8>> =
-  listed + listed.filter(word => word.size >= 4).map(word => word + ['S'])
+  base_words + base_words.filter(word => word.size >= 4).map(word => word + ['S'])
 
 // Whether each unprintable word that's on a sign after this move already stood in that very place.
 pub spec fn is_civil(street: Street, moves: [Move], move: Move) -> Bool {

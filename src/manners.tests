@@ -12,7 +12,7 @@ test "the list is 114 different words of capitals" {
   expect rot13("AMNZ") == "NZAM".bytes
 }
 
-test "no listed word may be made, on any sign or in any era" {
+test "no unprintable word may be made, on any sign or in any era" {
   word = each(unprintable)
   (from, to) = (u8('Q'), word[0])
   near_miss = "THE {Char(from)}{word[1..].utf8_lossy()} SHOP"

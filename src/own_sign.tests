@@ -20,7 +20,7 @@ test "it has nothing but letters and spaces" {
   expect parse(typed) fails :not_letters
 }
 
-test "no listed word may be on it, though one may be part of a longer word" {
+test "no unprintable word may be on it, though one may be part of a longer word" {
   word = each(unprintable).utf8_lossy().lower_ascii()
   expect parse(word) fails :unprintable
   expect parse("the {word} shop") fails :unprintable

@@ -1,6 +1,6 @@
 // Finds a good move for one traveler, by trying every change that would alter a letter in every era
 // with room. It's given that traveler's own words, and has to guess the opponent's.
-import ./guess
+import ./guess { Suspect }
 import ./manners
 import ./rules
 import ./spelling { Change, Context, Letter, neighbors }
@@ -40,8 +40,18 @@ fn candidates(original: [u8], history: Timeline) -> List<Move> {
   moves
 }
 
-// What it's worth to be this many letters from a word. A near miss is no use once the word's owner
-// has no turn left to finish it.
+// A desire is a percentage of how much a traveler wants a word of their own.
+const full_desire = 100
+
+// How much the traveler wants a rumor on a sign. One that isn't theirs counts against a move, by
+// `spite` percent of the chance that the opponent wants it.
+fn desire(suspect: Suspect, own_targets: [Text], temper: Temper) -> Int {
+  if own_targets.has(suspect.word) { return full_desire }
+  -suspect.percent * temper.spite / 100
+}
+
+// What it's worth to be this many letters from a word, as a percentage of having it up. A near miss
+// is no use once the word's owner has no turn left to finish it.
 table promise(distance: Size, is_too_late: Bool) -> Int {
   0 | _    => 100
   _ | true => 0
@@ -84,9 +94,8 @@ pub fn best_move(street: Street, history: Timeline, own_targets: [Text], temper:
   turn = history.moves.size
   original = street.original()
   rumors = street.rumors()
-  stakes = guess.suspects(traveler_on(turn).opponent(), street, history).map(suspect => {
-    if own_targets.has(suspect.word) { 100 } else { -suspect.percent * temper.spite / 100 }
-  })
+  desires = guess.suspects(traveler_on(turn).opponent(), street, history)
+    .map(suspect => desire(suspect, own_targets, temper))
 
   // The opponent plays the next turn, and this traveler the one after.
   is_too_late = rumors.map(rumor => {
@@ -101,7 +110,7 @@ pub fn best_move(street: Street, history: Timeline, own_targets: [Text], temper:
     today = history.adding(move).replay(original)
     var strength = 0
     for at, distance in words.distances(today, rumors) {
-      strength += stakes[at] * promise(distance, is_too_late[at])
+      strength += desires[at] * promise(distance, is_too_late[at])
     }
 
     // A late era is the easiest to work in, so a tie takes one away from the opponent.

@@ -79,7 +79,8 @@ spec fn is_nearest(shown: [u8], word: Str, street: Street, moves: [Move]) -> Boo
   }
 }
 
-// The word of today's signs that a rumor is best made from. Any tie that's left goes to the first.
+// The word of today's signs that a rumor is best made from. Of those that are fewest letters from
+// it, that's the first at the shop with the rumor in its window, or else the first on the street.
 pub fn Street.nearest(self, history: Timeline, rumor: Str) -> List<u8> {
   claim any shop in @shops { shop.words_after(history.moves).has(result) }
   claim is_nearest(result, rumor, self, history.moves)
