@@ -1,7 +1,7 @@
 // The modern street, which both travelers can see.
 import random
-import ./manners { unprintable }
 import ./own_sign { OwnSign }
+import ./stock { trades }
 import ./timeline { Move, Timeline, through_history }
 import ./words { letters_apart }
 
@@ -9,36 +9,6 @@ pub const targets_each = 3
 const shops_per_street = 6
 const rumors_per_shop = 3
 const rumor_distance = 2
-
-// Each trade, with its sign. The florist comes first, and is on every street.
-const trades: List<(Text, Text)> = [
-  ("florist", "MIND THE FERN"),
-  ("baker", "HOT OAT BUNS"),
-  ("barber", "CUT AND COMB"),
-  ("bank", "LEND AND SAVE"),
-  ("bookshop", "GOOD OLD MAPS"),
-  ("butcher", "BEST LEAN HAM"),
-  ("cafe", "MINT TEA ROOM"),
-  ("chandler", "MAST AND SAIL"),
-  ("chemist", "SORE FOOT BALM"),
-  ("cinema", "LATE FILM NOW"),
-  ("cobbler", "HEEL AND SOLE"),
-  ("dairy", "COLD MILK BAR"),
-  ("fishmonger", "WET COD SOLD"),
-  ("garage", "FAST CAR WASH"),
-  ("grocer", "NEW PEA PODS"),
-  ("gym", "GET FIT HERE"),
-  ("hatter", "TOP HAT SALE"),
-  ("laundry", "SOAK AND FOLD"),
-  ("locksmith", "LOST DOOR KEY"),
-  ("pet shop", "BIG DOG BEDS"),
-  ("pub", "THE MAD HARE"),
-  ("tailor", "FINE SILK TIES"),
-]
-
-// A generated street's signs and rumors come from these two lists, so none starts out unprintable.
-claim trades.all(((_, sign)) => sign.bytes.split(' ').all(word => not unprintable.has(word)))
-claim words.lexicon.all(word => not unprintable.has(word.bytes))
 
 // A shop's rumors are words that its sign could come to show. Every secret word is some shop's
 // rumor, which gives each traveler a short list of suspects.

@@ -1,4 +1,5 @@
 import ./helpers { street_of, timeline_of, visit }
+import ./manners { unprintable }
 import ./rules
 import ./spelling { Context }
 
