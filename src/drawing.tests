@@ -1,5 +1,6 @@
 import random
 import ./helpers { small_street, timeline_of, visit }
+import ./own_shop
 import ./own_sign
 import ./timeline { Move }
 
@@ -25,7 +26,7 @@ test "every sign is drawn whole, within 80 columns" (seed: u32, moves: List<Move
 }
 
 test "my shop starts a new row, with the usual marks and an empty window" {
-  street = small_street().with_own_shop(own_sign.parse("Christopher Anderson"))
+  street = own_shop.added(small_street(), own_sign.parse("Christopher Anderson"))
   history = timeline_of([visit(:roman, 'R', 'N', :at_end)])
   expect street_picture(street, history) == """
     {street_picture(small_street(), history)}

@@ -1,5 +1,6 @@
 // One duel: the secret words, the turns, the wagers and the score.
 import random
+import ./own_shop
 import ./own_sign { OwnSign }
 import ./rules
 import ./search
@@ -22,8 +23,8 @@ pub type Game {
   claim is_fair_hand(@human_targets, @street) and is_fair_hand(@computer_targets, @street)
 
   // No hand needs the same word of the signs twice, even without the player's sign to draw on.
-  claim @street.without_own_shop().has_separate_sources(@human_targets)
-    and @street.without_own_shop().has_separate_sources(@computer_targets)
+  claim own_shop.removed(@street).has_separate_sources(@human_targets)
+    and own_shop.removed(@street).has_separate_sources(@computer_targets)
 
   claim every method {
     @human_targets == old @human_targets
@@ -75,20 +76,20 @@ pub fn Game.new(seed: u32, sign: OwnSign? = none) -> Game {
 
   game = dealt(seed)
   chosen = sign else return game
-  Game { ..game, street: game.street.with_own_shop(chosen) }
+  Game { ..game, street: own_shop.added(game.street, chosen) }
 }
 
 // A sign adds its shop, and alters nothing that the seed gives without it. It's refused just when
 // it has a word from the windows, so a refusal says nothing of who wants what.
 pub proof fn own_sign_keeps_the_deal(seed: u32, sign: OwnSign) {
   claim if Game.new(seed) returns plain and Game.new(seed, sign) returns mine {
-    mine.street.is_extension_of(plain.street, sign)
-      and not plain.street.clashes_with(sign)
+    own_shop.is_extension(mine.street, plain.street, sign)
+      and not own_shop.clashes(plain.street, sign)
       and every traveler: Traveler { mine.targets(traveler) == plain.targets(traveler) }
   }
 
   claim if Game.new(seed) returns plain and Game.new(seed, sign) fails {
-    plain.street.clashes_with(sign)
+    own_shop.clashes(plain.street, sign)
   }
 }
 
@@ -96,7 +97,7 @@ pub proof fn own_sign_keeps_the_deal(seed: u32, sign: OwnSign) {
 pub fn seed_suits(seed: u32, sign: OwnSign?) -> Bool {
   chosen = sign else return true
   var rng = random.new(seed)
-  Street.generate(edit rng).rumor_on(chosen) is none
+  own_shop.first_clash(Street.generate(edit rng), chosen) is none
 }
 
 // Each traveler gets rumors from different shops. The two may want the same shop's sign, but never

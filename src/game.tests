@@ -155,7 +155,7 @@ test "my sign doesn't save a hand from being dealt again" {
 
 test "my sign may have no word from the windows, whoever wants it" (seed: u32) {
   for word in Game.new(seed).street.rumors() {
-    expect Game.new(seed, own_sign.parse("the {word}")) fails street.HeadStart { rumor: word }
+    expect Game.new(seed, own_sign.parse("the {word}")) fails own_shop.HeadStart { rumor: word }
     check_deal_with_sign(seed, "{word}ery")
   }
 }

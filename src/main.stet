@@ -5,8 +5,8 @@ import ./command
 import ./dialogue
 import ./game { Game, seed_suits }
 import ./narration
+import ./own_shop { HeadStart }
 import ./own_sign { OwnSign }
-import ./street { HeadStart }
 import ./temper { Temper }
 
 // A seed that's picked for the player is short enough to pass on to a friend.

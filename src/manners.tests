@@ -1,4 +1,5 @@
 import ./helpers { small_street, street_of, timeline_of, visit }
+import ./own_shop
 import ./own_sign
 import ./timeline { Era }
 
@@ -61,7 +62,7 @@ test "the player's word may stand, but not be copied, moved or turned into anoth
 test "the player's own sign is kept printable too" {
   move = visit(:tudor, 'K', 'T')
   expect permits(small_street(), Timeline.new(), move)
-  expect not permits(small_street().with_own_shop(own_sign.parse("Kit")), Timeline.new(), move)
+  expect not permits(own_shop.added(small_street(), own_sign.parse("Kit")), Timeline.new(), move)
 }
 
 test "only whole words are masked, wherever they stand" {

@@ -1,12 +1,11 @@
 // The modern street, which both travelers can see.
 import random
-import ./own_sign { OwnSign }
 import ./stock { trades }
 import ./timeline { Move, Timeline, through_history }
 import ./words { letters_apart }
 
 pub const targets_each = 3
-const shops_per_street = 6
+pub const shops_per_street = 6
 const rumors_per_shop = 3
 const rumor_distance = 2
 
@@ -98,44 +97,6 @@ pub spec fn Street.gives_no_head_start(self) -> Bool {
   every shop in @shops {
     every rumor in shop.rumors { not is_up(rumor, self, []) }
   }
-}
-
-// Whether a word of the sign is in some shop's window.
-pub spec fn Street.clashes_with(self, sign: OwnSign) -> Bool {
-  any shop in @shops {
-    any rumor in shop.rumors { sign.text.bytes.parts(' ').has(rumor.bytes) }
-  }
-}
-
-// Whether this street is the plain one, and then a shop with this sign and an empty window.
-pub spec fn Street.is_extension_of(self, plain: Street, sign: OwnSign) -> Bool {
-  @shops.last() is some(own)
-    and @shops == plain.shops + [own]
-    and own.original == sign.text
-    and own.rumors.is_empty()
-}
-
-pub spec fn Street.without_own_shop(self) -> Street {
-  Street { shops: @shops.first_items(shops_per_street) }
-}
-
-// The first rumor that this sign would show from the start.
-pub fn Street.rumor_on(self, sign: OwnSign) -> Text? {
-  claim (result is not none) == @clashes_with(sign)
-
-  @rumors().first_where(rumor => words.shows(sign.text, rumor))
-}
-
-pub data HeadStart { rumor: Text }
-
-// Adds the player's shop after the others. Its sign may show no rumor at all, since refusing just
-// the secret ones would give them away.
-pub fn Street.with_own_shop(self, sign: OwnSign) -> Street {
-  claim fails == @clashes_with(sign)
-  claim if succeeds { result.is_extension_of(self, sign) }
-
-  if @rumor_on(sign) is some(rumor) { fail HeadStart { rumor } }
-  Street { shops: @shops + [Shop { trade: "your shop", original: sign.text, rumors: [] }] }
 }
 
 pub fn Street.generate(edit rng: random.Rng) -> Street {
