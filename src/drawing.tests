@@ -1,4 +1,4 @@
-import random
+import ./deal
 import ./helpers { small_street, timeline_of, visit }
 import ./own_shop
 import ./own_sign
@@ -15,8 +15,7 @@ test "the picture marks just what the last turn changed" {
 }
 
 test "every sign is drawn whole, within 80 columns" (seed: u32, moves: List<Move>) {
-  var rng = random.new(seed)
-  street = Street.generate(edit rng)
+  street = deal.street_for(seed)
   history = timeline_of(moves)
   picture = street_picture(street, history)
   expect picture.lines().all(line => line.size is 0 | 76)

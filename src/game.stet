@@ -1,10 +1,10 @@
 // One duel: the secret words, the turns, the wagers and the score.
-import random
+import ./deal { Deal, has_separate_sources, is_fair_hand }
 import ./own_shop
 import ./own_sign { OwnSign }
 import ./rules
 import ./search
-import ./street { Street, is_up, targets_each }
+import ./street { Street, is_up }
 import ./temper { Temper }
 import ./timeline { Move, Timeline, Traveler, total_turns, traveler_on }
 import ./wagers { Wager, has_been_up, stake }
@@ -23,8 +23,8 @@ pub type Game {
   claim is_fair_hand(@human_targets, @street) and is_fair_hand(@computer_targets, @street)
 
   // No hand needs the same word of the signs twice, even without the player's sign to draw on.
-  claim own_shop.removed(@street).has_separate_sources(@human_targets)
-    and own_shop.removed(@street).has_separate_sources(@computer_targets)
+  claim has_separate_sources(@human_targets, own_shop.removed(@street))
+    and has_separate_sources(@computer_targets, own_shop.removed(@street))
 
   claim every method {
     @human_targets == old @human_targets
@@ -62,19 +62,14 @@ spec fn adds_only_timely(before: [Wager], after: [Wager], street: Street, moves:
   }
 }
 
-spec fn is_fair_hand(hand: [Text], street: Street) -> Bool {
-  hand.size == 3 and every word in hand {
-    street.shops.any(shop => shop.rumors.has(word)) and not is_up(word, street, [])
-  }
-}
-
 // The player's shop is added after the deal, so that it has no say in it.
 pub fn Game.new(seed: u32, sign: OwnSign? = none) -> Game {
   claim if succeeds {
     result.history.moves.is_empty() and result.next_traveler() == :human
   }
 
-  game = dealt(seed)
+  Deal { street, human_targets, computer_targets } = Deal.from_seed(seed)
+  game = Game { street, history: Timeline.new(), human_targets, computer_targets }
   chosen = sign else return game
   Game { ..game, street: own_shop.added(game.street, chosen) }
 }
@@ -91,51 +86,6 @@ pub proof fn own_sign_keeps_the_deal(seed: u32, sign: OwnSign) {
   claim if Game.new(seed) returns plain and Game.new(seed, sign) fails {
     own_shop.clashes(plain.street, sign)
   }
-}
-
-// Whether this seed's street takes the sign. No words are dealt to find out.
-pub fn seed_suits(seed: u32, sign: OwnSign?) -> Bool {
-  chosen = sign else return true
-  var rng = random.new(seed)
-  own_shop.first_clash(Street.generate(edit rng), chosen) is none
-}
-
-// Each traveler gets rumors from different shops. The two may want the same shop's sign, but never
-// the same word.
-fn dealt(seed: u32) -> Game {
-  claim result.street.shops.size == 6
-  claim result.history.moves.is_empty() and result.next_traveler() == :human
-
-  var rng = random.new(seed)
-  street = Street.generate(edit rng)
-
-  // If either hand needs the same word of the signs twice, both are dealt again.
-  loop {
-    var piles = street.shops.map(shop => shop.rumors)
-    computer_targets = deal(edit piles, edit rng)
-    human_targets = deal(edit piles, edit rng)
-    if street.has_separate_sources(computer_targets)
-        and street.has_separate_sources(human_targets) {
-      return Game { street, history: Timeline.new(), human_targets, computer_targets }
-    }
-  }
-}
-
-spec fn is_in_piles(word: Text, piles: [List<Text>]) -> Bool {
-  any pile in piles { pile.has(word) }
-}
-
-fn deal(edit piles: List<List<Text>>, edit rng: random.Rng) -> List<Text> {
-  claim result.size == targets_each
-  claim every word in result { is_in_piles(word, old piles) }
-  claim every pile in piles {
-    every word in pile { is_in_piles(word, old piles) }
-  }
-
-  rng.shuffle(edit piles)
-  var hand = List<Text>()
-  for edit pile in piles[..targets_each] { hand.push(pile.remove(rng.below(pile.size))) }
-  hand.sorted()
 }
 
 // Whether two games agree in all that this traveler knows. The opponent's words and wagers may

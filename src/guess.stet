@@ -1,6 +1,7 @@
 // Infers a traveler's secret words from the changes that they've made, by Bayes' rule. Every hand
 // that they could hold starts out equally likely, and gains weight if it explains their changes.
-import ./street { Street, targets_each }
+import ./deal { targets_each }
+import ./street { Street }
 import ./timeline { Move, Timeline, Traveler, traveler_on }
 import ./words
 

@@ -1,4 +1,3 @@
-import random
 import ./helpers { idle, small_street, timeline_of, visit }
 import ./timeline { Era, Move }
 
@@ -8,8 +7,7 @@ fn chance_of(word: Str, moves: [Move]) -> Int {
 }
 
 test "before any change, every rumor is equally likely" {
-  var rng = random.new(1)
-  street = Street.generate(edit rng)
+  street = deal.street_for(1)
   expect possible_hands(street).size == 20 * 27
   expect suspects(:human, street, Timeline.new()).map(suspect => suspect.percent) == [16; 18]
 }

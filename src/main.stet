@@ -2,10 +2,11 @@
 import cli
 import io
 import ./command
+import ./deal { Deal }
 import ./dialogue
-import ./game { Game, seed_suits }
+import ./game { Game }
 import ./narration
-import ./own_shop { HeadStart }
+import ./own_shop { HeadStart, seed_suits }
 import ./own_sign { OwnSign }
 import ./temper { Temper }
 
@@ -24,6 +25,7 @@ Options is cli.Cli { rival as "--rival" }
 // The words are dealt once, and only `dialogue.answer`, which is proved to keep secrets, may look
 // at the words and the wagers, play a move or make a wager.
 claim before Game.new(_, _) { Game.new never called }
+claim never uses Deal.from_seed except [Game.new]
 claim never uses Game.targets except [dialogue.answer]
 claim never uses Game.wagers except [dialogue.answer]
 claim never uses Game.play except [dialogue.answer]

@@ -1,13 +1,14 @@
 // What the game says to the player. A function that needs no secret takes the street and the
 // history, and not the game, so that it has none to give away.
 import ./command
+import ./deal { targets_each }
 import ./drawing
 import ./game { Game, last_turn_points }
 import ./guess
 import ./manners
 import ./ripples { Ripple, Step }
 import ./rules { Refusal }
-import ./street { Street, targets_each }
+import ./street { Street }
 import ./timeline { Era, Move, Timeline, Traveler, changes_per_era, total_turns, traveler_on }
 import ./wagers { Wager, stake, wagers_each }
 

@@ -1,6 +1,7 @@
 // Adds the player's shop to a street that has been dealt.
+import ./deal { shops_per_street }
 import ./own_sign { OwnSign }
-import ./street { Shop, Street, shops_per_street }
+import ./street { Shop, Street }
 import ./words
 
 // The sign would show this rumor from the start.
@@ -16,8 +17,14 @@ pub fn added(street: Street, sign: OwnSign) -> Street {
   Street { shops: street.shops + [Shop { trade: "your shop", original: sign.text, rumors: [] }] }
 }
 
+// Whether the street that this seed deals would take the sign.
+pub fn seed_suits(seed: u32, sign: OwnSign?) -> Bool {
+  chosen = sign else return true
+  first_clash(deal.street_for(seed), chosen) is none
+}
+
 // The first rumor that the sign would show.
-pub fn first_clash(street: Street, sign: OwnSign) -> Text? {
+fn first_clash(street: Street, sign: OwnSign) -> Text? {
   claim (result is not none) == clashes(street, sign)
 
   street.rumors().first_where(rumor => words.shows(sign.text, rumor))

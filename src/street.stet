@@ -1,16 +1,9 @@
-// The modern street, which both travelers can see.
-import random
-import ./stock { trades }
+// The modern street, which both travelers can see, and what its signs say today.
 import ./timeline { Move, Timeline, through_history }
 import ./words { letters_apart }
 
-pub const targets_each = 3
-pub const shops_per_street = 6
-const rumors_per_shop = 3
-const rumor_distance = 2
-
-// A shop's rumors are words that its sign could come to show. Every secret word is some shop's
-// rumor, which gives each traveler a short list of suspects.
+// A shop's rumors are the words in its window, which its sign could come to show. Every secret word
+// is some shop's rumor, which gives each traveler a short list of suspects.
 pub data Shop { trade: Text, original: Text, rumors: List<Text> }
 
 pub data Street { shops: List<Shop> }
@@ -76,76 +69,3 @@ pub fn Street.rumors(self) -> List<Text> { @shops.flat_map(shop => shop.rumors) 
 
 // All the original signs as one text, which replays as they do since no change crosses a space.
 pub fn Street.original(self) -> Text { @shops.map(shop => shop.original).join(" ") }
-
-// The words that a rumor can be made from, on any of the original signs.
-fn Street.sources(self, rumor: Str) -> List<Text> {
-  @original()
-    .words()
-    .map(word => Text(word))
-    .filter(word => words.distance(word, rumor) == rumor_distance)
-}
-
-// Whether a hand's three words can come from three differently spelled words of the original signs.
-// Two that are spelled alike always change alike, so they count as one.
-pub fn Street.has_separate_sources(self, hand: [Text]) -> Bool {
-  [first, second, third] = hand.map(rumor => @sources(rumor)) else return false
-  first.any(a => second.any(b => third.any(c => a != b and a != c and b != c)))
-}
-
-// Whether no rumor is on any of the original signs.
-pub spec fn Street.gives_no_head_start(self) -> Bool {
-  every shop in @shops {
-    every rumor in shop.rumors { not is_up(rumor, self, []) }
-  }
-}
-
-pub fn Street.generate(edit rng: random.Rng) -> Street {
-  claim result.shops.size == 6 and every shop in result.shops { shop.rumors.size == 3 }
-  claim result.gives_no_head_start()
-
-  // Now and then a shop's neighbors leave it too few rumors, and other shops are tried.
-  loop {
-    var chosen = rng.sample(trades[1..], shops_per_street - 1)
-    chosen.insert(0, trades[0])
-    if with_rumors(chosen, edit rng) is some(street) { return street }
-  }
-}
-
-fn with_rumors(chosen: [(Text, Text)], edit rng: random.Rng) -> Street? {
-  claim if result is some(street) { street.gives_no_head_start() }
-
-  all_signs = chosen.map(((_, original)) => original).join(" ")
-  var unused = words.lexicon.filter(word => words.distance(all_signs, word) == rumor_distance)
-  var shops = List<Shop>()
-  for at, (trade, original) in chosen {
-    invariant shops.size == at and every i in 0..at { shops[i].original == chosen[i].1 }
-    invariant every word in unused { not all_signs.bytes.parts(' ').has(word.bytes) }
-    invariant every shop in shops {
-      every word in shop.rumors { not all_signs.bytes.parts(' ').has(word.bytes) }
-    }
-
-    nearby = unused.filter(word => words.distance(original, word) == rumor_distance)
-    if nearby.size < rumors_per_shop { return none }
-    rumors = rng.sample(nearby, rumors_per_shop).sorted()
-    unused.retain(word => not rumors.has(word))
-    shops.push(Shop { trade, original, rumors })
-  }
-
-  proof joining_keeps_words(chosen.map(((_, original)) => original))
-  prove every shop in shops {
-    through_history(shop.original.bytes, []) == shop.original.bytes
-  }
-
-  Street { shops }
-}
-
-proof fn joining_keeps_words(signs: [Text]) {
-  claim every sign in signs {
-    every word in sign.bytes.parts(' ') { signs.join(" ").parts(' ').has(word) }
-  }
-
-  if signs.size > 1 {
-    rest = signs[..signs.size - 1]
-    joining_keeps_words(rest)
-  }
-}
