@@ -1,4 +1,7 @@
-// What the game does and says in reply to each command.
+// What the game does and says in reply to each command. fair_play.stet proves that the replies keep
+// both travelers' secrets.
+part fair_play
+
 import ./command { Command }
 import ./game { Game, look_alike }
 import ./manners
@@ -111,65 +114,4 @@ pub fn answer(edit game: Game, order: Command, rival: Temper) -> Text uses nothi
     :help => narration.help
     :quit => "You slip home, and leave history unfinished."
   }
-}
-
-// Nothing calls the four functions below. Each states a rule by running two games side by side,
-// and is proved to return true for every such pair.
-
-// Whatever words and wagers the player holds, the computer voices the same guess, and makes the
-// same wager and the same move.
-pub fn rival_never_peeks(edit one: Game, edit other: Game, rival: Temper) -> Bool fails nothing {
-  proved require look_alike(:computer, one, other) and one.next_traveler() == :computer
-  claim result
-
-  said = rival_turn(edit one, rival)
-  said_otherwise = rival_turn(edit other, rival)
-  said == said_otherwise
-    and one.history == other.history
-    and one.wagers(:computer) == other.wagers(:computer)
-}
-
-// Until the game is over, the computer's words show in no reply, except by the move that it makes.
-// So no reply says whether a wager is right. Nor do the computer's own wagers show.
-pub fn replies_keep_secret(edit one: Game, edit other: Game, order: Command, rival: Temper) -> Bool
-    fails nothing {
-  proved require look_alike(:human, one, other)
-    and one.next_traveler() == :human
-    and not one.is_over()
-  claim result
-
-  said = answer(edit one, order, rival)
-  said_otherwise = answer(edit other, order, rival)
-  prove if one.history == other.history { look_alike(:human, one, other) }
-  said == said_otherwise or one.history != other.history or one.is_over()
-}
-
-// Whatever either traveler has wagered, the computer makes the same move, and these questions get
-// the same reply.
-pub fn play_ignores_wagers(edit one: Game, edit other: Game, order: Command, rival: Temper) -> Bool
-    fails nothing {
-  proved require one.street == other.street and one.history == other.history
-  proved require every traveler: Traveler { one.targets(traveler) == other.targets(traveler) }
-  proved require one.next_traveler() == :human and not one.is_over()
-  claim result
-
-  said = answer(edit one, order, rival)
-  said_otherwise = answer(edit other, order, rival)
-  is_question = order is :hint | :preview(_) | :history | :clues
-  one.history == other.history and (said == said_otherwise or not is_question)
-}
-
-// Given the same street, words and changes, the hint is the same whichever rival was chosen.
-pub fn hint_ignores_temper(
-  edit one: Game,
-  edit other: Game,
-  rival: Temper,
-  other_rival: Temper,
-) -> Bool fails nothing {
-  proved require look_alike(:human, one, other)
-    and one.next_traveler() == :human
-    and not one.is_over()
-  claim result
-
-  answer(edit one, :hint, rival) == answer(edit other, :hint, other_rival)
 }
