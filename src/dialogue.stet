@@ -12,83 +12,14 @@ import ./temper { Temper }
 import ./timeline { Move, Traveler }
 import ./wagers { Wager }
 
-fn briefing(game: Game) -> Text {
-  narration.briefing(
-    game.street,
-    game.history,
-    game.targets(:human),
-    game.wagers(:human),
-    game.score(:human),
-  )
-}
-
-// The computer says what it suspects, may wager in silence, and then plays.
-fn rival_turn(edit game: Game, rival: Temper) -> Text {
-  proved require game.next_traveler() == :computer
-  claim game.next_traveler() == :human and game.street == (old game).street
-  claim every traveler: Traveler { game.targets(traveler) == (old game).targets(traveler) }
-  claim game.wagers(:human) == (old game).wagers(:human)
-  claim game.history.moves
-    == (old game).history.moves
-      + [search.best_move(game.street, (old game).history, game.targets(:computer), rival)]
-
-  suspicions = narration.suspicions(game.street, game.history)
-  game.let_computer_wager(rival)
-  game.play(game.suggest(rival)) catch _ { panic("a suggested move is allowed") }
-  "{suspicions}\n{narration.last_turn(game.street, game.history)}"
-}
-
 pub fn answer(edit game: Game, order: Command, rival: Temper) -> Text uses nothing {
   proved require game.next_traveler() == :human and not game.is_over()
-  claim game.next_traveler() == :human
-  claim game.street == (old game).street
-  claim every traveler: Traveler { game.targets(traveler) == (old game).targets(traveler) }
-
-  // An allowed move is followed by one of the computer's, which comes from its own words and the
-  // chosen temper. A wager doesn't use the turn, and any other command costs nothing.
-  claim if order is :play(move) and rules.allows((old game).history, move) {
-    midway = (old game).history.adding(move)
-    reply = search.best_move(game.street, midway, game.targets(:computer), rival)
-    game.history.moves == (old game).history.moves + [move, reply]
-  } else if order is :wager(_) {
-    game.history == (old game).history
-  } else {
-    identical(game, old game)
+  claim game.next_traveler() == :human and has_same_deal(game, old game)
+  claim match order {
+    :play(move) => answers_move(move, rival, old game, game, result)
+    :wager(word) => answers_wager(word, old game, game, result)
+    else => identical(game, old game) and answers_question(order, game, result)
   }
-
-  // Whether a refused move is played or only tried, the reply gives the rules' own reason.
-  claim if order is :play(move) | :preview(move)
-      and rules.refusal((old game).history, move) is some(reason) {
-    result == narration.refusal(reason)
-  }
-
-  // An allowed wager is added to the player's. A refused one is told why, and changes nothing.
-  claim if order is :wager(word) {
-    made = (old game).wagers(:human)
-    match wagers.refusal(word, game.street, game.history, game.targets(:human), made) {
-      some(reason) => result == narration.wager_refusal(word, reason) and identical(game, old game)
-      none => result == narration.wager_sealed(word)
-        and game.wagers(:human) == made + [Wager { word, round: game.history.round() }]
-        and game.wagers(:computer) == (old game).wagers(:computer)
-    }
-  } else {
-    game.wagers(:human) == (old game).wagers(:human)
-  }
-
-  // Neither the computer's move nor a hint turns a word on the street into an unprintable one.
-  claim if order is :play(move) and rules.allows((old game).history, move) {
-    game.history.moves.last() is some(hers)
-      and manners.is_civil(game.street, (old game).history.moves + [move], hers)
-  }
-
-  claim if order is :hint {
-    any move: Move {
-      result == narration.hint(move) and manners.is_civil(game.street, game.history.moves, move)
-    }
-  }
-
-  // `history` prints no unprintable word, whoever made it and in whatever era.
-  claim if order is :history { manners.is_printable(result.bytes) }
 
   match order {
     :play(move) => {
@@ -113,5 +44,77 @@ pub fn answer(edit game: Game, order: Command, rival: Temper) -> Text uses nothi
     :hint => narration.hint(game.suggest(:gentle))
     :help => narration.help
     :quit => "You slip home, and leave history unfinished."
+  }
+}
+
+// The computer says what it suspects, may wager in silence, and then plays.
+fn rival_turn(edit game: Game, rival: Temper) -> Text {
+  proved require game.next_traveler() == :computer
+  claim game.next_traveler() == :human and has_same_deal(game, old game)
+  claim game.wagers(:human) == (old game).wagers(:human)
+  claim game.history.moves
+    == (old game).history.moves
+      + [search.best_move(game.street, (old game).history, game.targets(:computer), rival)]
+
+  suspicions = narration.suspicions(game.street, game.history)
+  game.let_computer_wager(rival)
+  game.play(game.suggest(rival)) catch _ { panic("a suggested move is allowed") }
+  "{suspicions}\n{narration.last_turn(game.street, game.history)}"
+}
+
+fn briefing(game: Game) -> Text {
+  narration.briefing(
+    game.street,
+    game.history,
+    game.targets(:human),
+    game.wagers(:human),
+    game.score(:human),
+  )
+}
+
+spec fn has_same_deal(one: Game, other: Game) -> Bool {
+  one.street == other.street
+    and every traveler: Traveler { one.targets(traveler) == other.targets(traveler) }
+}
+
+// A refused move is given the rules' own reason, and changes nothing. An allowed one is followed by
+// the computer's, which comes from its own words and temper, and spells nothing unprintable.
+spec fn answers_move(move: Move, rival: Temper, before: Game, after: Game, reply: Str) -> Bool {
+  if rules.refusal(before.history, move) is some(reason) {
+    return reply == narration.refusal(reason) and identical(after, before)
+  }
+
+  midway = before.history.adding(move)
+  hers = search.best_move(after.street, midway, after.targets(:computer), rival)
+  after.history.moves == before.history.moves + [move, hers]
+    and manners.is_civil(after.street, before.history.moves + [move], hers)
+    and after.wagers(:human) == before.wagers(:human)
+}
+
+// A refused wager is told why, and changes nothing. An allowed one is added to the player's, and
+// doesn't use the turn.
+spec fn answers_wager(word: Str, before: Game, after: Game, reply: Str) -> Bool {
+  made = before.wagers(:human)
+  match wagers.refusal(word, before.street, before.history, before.targets(:human), made) {
+    some(reason) => reply == narration.wager_refusal(word, reason) and identical(after, before)
+    none => reply == narration.wager_sealed(word)
+      and after.wagers(:human) == made + [Wager { word, round: before.history.round() }]
+      and after.wagers(:computer) == before.wagers(:computer)
+      and after.history == before.history
+  }
+}
+
+// A refused `try` is given the rules' own reason. A hint's move spells nothing unprintable, and
+// `history` prints no unprintable word, whoever made it and in whatever era.
+spec fn answers_question(order: Command, game: Game, reply: Str) -> Bool {
+  match order {
+    :preview(move) => if rules.refusal(game.history, move) is some(reason) {
+      reply == narration.refusal(reason)
+    }
+    :hint => any move: Move {
+      reply == narration.hint(move) and manners.is_civil(game.street, game.history.moves, move)
+    }
+    :history => manners.is_printable(reply.bytes)
+    else => true
   }
 }

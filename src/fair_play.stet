@@ -29,6 +29,9 @@ pub fn replies_keep_secret(edit one: Game, edit other: Game, order: Command, riv
 
   said = answer(edit one, order, rival)
   said_otherwise = answer(edit other, order, rival)
+
+  // Taking the commands one at a time makes this proof many times quicker.
+  prove if order is not :play(_) { said == said_otherwise } by { cases order }
   prove if one.history == other.history { look_alike(:human, one, other) }
   said == said_otherwise or one.history != other.history or one.is_over()
 }
@@ -37,8 +40,7 @@ pub fn replies_keep_secret(edit one: Game, edit other: Game, order: Command, riv
 // the same reply.
 pub fn play_ignores_wagers(edit one: Game, edit other: Game, order: Command, rival: Temper) -> Bool
     fails nothing {
-  proved require one.street == other.street and one.history == other.history
-  proved require every traveler: Traveler { one.targets(traveler) == other.targets(traveler) }
+  proved require has_same_deal(one, other) and one.history == other.history
   proved require one.next_traveler() == :human and not one.is_over()
   claim result
 
