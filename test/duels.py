@@ -12,8 +12,9 @@ import random
 import re
 import string
 import subprocess
+from typing import NamedTuple
 
-YEARS = {"roman": "120", "norman": "1086", "tudor": "1540", "victorian": "1870"}
+YEARS = {"roman": 120, "norman": 1086, "tudor": 1540, "victorian": 1870}
 SIGN = re.compile(r"\| +([A-Z]+(?: [A-Z]+)*) +\|")
 WINDOW = re.compile(r"\|_+ ([a-z ]+) _+\|")
 CHANGE = re.compile(
@@ -30,6 +31,14 @@ LISTED = codecs.decode(
     "rot13",
 ).split()
 UNPRINTABLE = LISTED + [word + "S" for word in LISTED if len(word) >= 4]
+
+
+class Change(NamedTuple):
+    who: str
+    year: int
+    old: str
+    context: str  # As the game words it, such as "before T" or "that ends a word". It may be empty.
+    new: str
 
 
 def random_move(rng):
@@ -68,11 +77,18 @@ def windows_of(output):
     return [window.upper().split() for window in WINDOW.findall(output)[:6]]
 
 
+def changes_in(output):
+    return [
+        Change(who, int(year), old, context, new)
+        for who, year, old, context, new in CHANGE.findall(output)
+    ]
+
+
 def as_change(move):
-    """The player's move, as CHANGE would find it in the story of their turn."""
+    """The change that the player leaves by typing this move."""
     era, old, _, new, *place = move.split()
     context = re.sub(r"at (\w+)", r"that \1s a word", " ".join(place))
-    return "You", YEARS[era], old, context, new
+    return Change("You", YEARS[era], old, context, new)
 
 
 def pattern(letter, context):
@@ -88,28 +104,28 @@ def pattern(letter, context):
 
 
 def replay(sign, changes):
-    for _, _, old, context, new in sorted(changes, key=lambda change: int(change[1])):
-        sign = re.sub(pattern(old, context), new, sign)
+    for change in sorted(changes, key=lambda change: change.year):
+        sign = re.sub(pattern(change.old, change.context), change.new, sign)
     return sign
 
 
 def room(year, changes):
-    return 3 - sum(change[1] == year for change in changes)
+    return 3 - sum(change.year == year for change in changes)
 
 
 def watched(changes):
-    return [changes[-1][2], changes[-1][4]] if changes else []
+    return [changes[-1].old, changes[-1].new] if changes else []
 
 
 def objections(change, changes):
     """A phrase from the refusal for each rule that the change breaks."""
-    _, year, old, _, new = change
+    old, new = change.old, change.new
     found = [f"watching {letter} " for letter in (old, new) if letter in watched(changes)]
     if old == new:
         found.append("same letter")
     if (old in "AEIOU") != (new in "AEIOU"):
         found.append("only trade with vowels")
-    if room(year, changes) == 0:
+    if room(change.year, changes) == 0:
         found.append("era is full")
     return found
 
@@ -161,9 +177,10 @@ def check_history(reply, originals, changes):
         story, signs = chapter.split("The era ends with:")
         assert story.startswith(f"{era.title()} era, {year}\n")
         told = re.findall(r"  (.*): every (\w) (.*?) ?becomes (\w)", story)
-        assert told == [(who, *what) for who, when, *what in changes if when == year]
+        left_here = [change for change in changes if change.year == year]
+        assert [Change(who, year, old, context, new) for who, old, context, new in told] == left_here
 
-        so_far = [change for change in changes if int(change[1]) <= int(year)]
+        so_far = [change for change in changes if change.year <= year]
         expected = [masked(replay(sign, so_far)) for sign in originals]
         assert re.findall(r"[\w*]+(?: [\w*]+)*", signs) == expected
 
@@ -266,11 +283,11 @@ def check_reply(line, reply, originals, changes, book):
         assert reply.count("\n") == 1 and any(reason in reply for reason in reasons)
         return []
     if line.startswith("try "):
-        assert CHANGE.findall(reply) == [mine]
+        assert changes_in(reply) == [mine]
         assert SIGN.findall(reply) == [replay(sign, changes + [mine]) for sign in originals]
         return []
 
-    played, hers = CHANGE.findall(reply)
+    played, hers = changes_in(reply)
     assert played == mine and not objections(hers, changes + [mine])
     assert is_civil(hers, originals, changes + [mine])
     book.watch(changes + [mine])
@@ -309,8 +326,8 @@ def check_settlement(output, hands, scores, wagers):
 
 def referee(output, book):
     """Checks one duel, and returns what each traveler's words earned."""
-    changes = CHANGE.findall(output)
-    assert [change[0] for change in changes] == ["You", "Dr. Quill"] * 6
+    changes = changes_in(output)
+    assert [change.who for change in changes] == ["You", "Dr. Quill"] * 6
 
     originals = originals_of(output)
     streets = [[replay(sign, changes[:turns]) for sign in originals] for turns in range(13)]
@@ -383,7 +400,7 @@ def first_round(seed, *options):
     command = [os.environ["PROGRAM"], "--seed", str(seed), *options]
     asked = subprocess.check_output(command, input="hint\n", text=True)
     hint = re.search(r"The fern whispers: (.*)", asked)[1]
-    return CHANGE.findall(subprocess.check_output(command, input=hint, text=True))
+    return changes_in(subprocess.check_output(command, input=hint, text=True))
 
 
 def tempt(word, turn, plain_rounds):
