@@ -22,18 +22,14 @@
     shop has one.
 
 ## Other rules
-- A change turns one letter into another, and never adds or drops one.
 - A change that alters no sign is allowed. It serves as a pass, a bluff or a trap.
 - In a move, `to`, `>` or `->` may stand only between the two letters. So `T to D` lacks an era, and
   its T isn't short for tudor.
-- A word appears when it's a whole word on any sign.
 - A word that's on two signs scores once, and a word keeps its points after it's spoiled.
 - If either hand would need the same word of the signs twice, both are dealt again, from the same
   street and windows.
 - My sign may have any number of spaces around and between its words, but no tab or other blank.
 - My sign may be just one letter from a secret word, or hold a window word inside a longer one.
-- The rival is gentle unless I ask for `--rival keen`, who is readier to give up progress on her own
-  words to spoil mine.
 - The computer's guess starts from just what I know of its words: they're three of the 18 in the
   windows, from three different shops. It doesn't rule out the computer's own words, so saying it
   aloud gives nothing away.

@@ -1,24 +1,88 @@
 # Mind the Fern
 
-A word duel between time travelers, for the terminal. You and the computer, Dr. Quill, each secretly
-want three of the words in the shop windows to appear on the signs. You take turns to visit an era
-and leave one spelling change. All the changes then replay from oldest to newest, so an early one
-can feed or cancel a later one. She guesses your words from your changes, and tries to spoil them.
-You can each wager on the other's words, so it pays to read her, and to bluff.
+Mind the Fern is a word game that you play in a terminal against the computer, Dr. Quill. You're
+both time travelers, who meddle with the spelling of the past to rewrite the shop signs on a street
+of today.
+
+Each shop has three words in its window, called *rumors*, which its sign could come to show. You and
+Dr. Quill each secretly want three of the street's 18 rumors, and score while they're on a sign. You
+take turns to visit an era and leave one spelling change there. All the changes then replay from
+oldest to newest, so an early one can feed or cancel a later one. She guesses your words from your
+changes, and tries to spoil them. You can each wager on the other's words, so it pays to read her,
+and to bluff.
+
+## A first game
+Build the game, and start it on street number 12:
 
     stet build
-    tmp/main                          # a new street
-    tmp/main --seed 12 --rival keen   # a street by its number, and a more spiteful Dr. Quill
-    tmp/main --sign "Anna and Joe"    # a street with a shop of your own
+    tmp/main --seed 12
 
-On street 12, `tudor O to A before S` turns the first three shops into:
+It prints a title and the rules in brief, and then this:
 
     .====== florist =======.  .====== chandler ======.  .===== locksmith ======.
-    |    MIND THE FERN     |  |    MAST AND SAIL     |  |    LAST DOOR KEY     |
-    |----------------------|  |----------------------|  |-----^----------------|
+    |    MIND THE FERN     |  |    MAST AND SAIL     |  |    LOST DOOR KEY     |
+    |----------------------|  |----------------------|  |----------------------|
     |__ fork  pond  wand __|  |__ raft  salt  wasp __|  |___ den  hen  moss ___|
 
-## Playing
+    .======== pub =========.  .======== bank ========.  .======= cinema =======.
+    |     THE MAD HARE     |  |    LEND AND SAVE     |  |    LATE FILM NOW     |
+    |----------------------|  |----------------------|  |----------------------|
+    |___ cane  mop  wax ___|  |__ cake  ink  lard ___|  |___ kilt  paw  toy ___|
+
+    Round 1 of 6. You have 0 points.
+    You want CAKE (from SAVE), PAW (from NOW), WASP (from MAST).
+    Room, oldest first: Roman 3, Norman 3, Tudor 3, Victorian 3.
+    Your move?
+
+Your secret words are CAKE, PAW and WASP, and the chandler's MAST is two letters from WASP. Type:
+
+    tudor M to W before A
+
+The game shows your turn and then hers, with a `^` under each letter that changed:
+
+    You visited the Tudor era, in 1540. A printer drops his type.
+    Suddenly every M before A becomes W.
+
+    .====== florist =======.  .====== chandler ======.  .===== locksmith ======.
+    |    MIND THE FERN     |  |    WAST AND SAIL     |  |    LOST DOOR KEY     |
+    |----------------------|  |----^-----------------|  |----------------------|
+    |__ fork  pond  wand __|  |__ raft  salt  wasp __|  |___ den  hen  moss ___|
+
+    .======== pub =========.  .======== bank ========.  .======= cinema =======.
+    |     THE WAD HARE     |  |    LEND AND SAVE     |  |    LATE FILM NOW     |
+    |---------^------------|  |----------------------|  |----------------------|
+    |___ cane  mop  wax ___|  |__ cake  ink  lard ___|  |___ kilt  paw  toy ___|
+
+    Dr. Quill suspects that you want WASP (47%), WAX (47%).
+    Dr. Quill visited the Victorian era, in 1870. A telegraph key sticks.
+    Suddenly every D after A becomes X.
+
+    .====== florist =======.  .====== chandler ======.  .===== locksmith ======.
+    |    MIND THE FERN     |  |    WAST AND SAIL     |  |    LOST DOOR KEY     |
+    |----------------------|  |----------------------|  |----------------------|
+    |__ fork  pond  wand __|  |__ raft  salt  wasp __|  |___ den  hen  moss ___|
+
+    .======== pub =========.  .======== bank ========.  .======= cinema =======.
+    |     THE WAX HARE     |  |    LEND AND SAVE     |  |    LATE FILM NOW     |
+    |-----------^----------|  |----------------------|  |----------------------|
+    |___ cane  mop  wax ___|  |__ cake  ink  lard ___|  |___ kilt  paw  toy ___|
+
+    Round 2 of 6. You have 0 points.
+    You want CAKE (from SAVE), PAW (from NOW), WASP (from WAST).
+    Room, oldest first: Roman 3, Norman 3, Tudor 2, Victorian 2. Watched: D and X.
+    Your move?
+
+Now type `tudor T to P after S`. That makes WASP and earns you a point, but she goes further back in
+time to undo it. Between the two streets in the reply, you'll read:
+
+    Dr. Quill suspects that you want WASP (90%).
+    Dr. Quill visited the Norman era, in 1086. A Domesday clerk nods off.
+    Suddenly every S before T becomes F.
+    That cancels a Tudor change: every T after S becomes P.
+
+There are four rounds still to play, or you can type `quit`.
+
+## Commands and options
 | Type | To |
 |-|-|
 | `tudor O to A` | leave a change in the `roman`, `norman`, `tudor` or `victorian` era. To narrow it, add `before T`, `after T`, `at start` or `at end`. `t o a` is short for it |
@@ -28,28 +92,36 @@ On street 12, `tudor O to A before S` turns the first three shops into:
 | `history` | see what every change did, and how each era spells the signs |
 | `street`, `hint`, `help`, `quit` | see the street again, ask for a move, read the rules or stop |
 
-- There are six rounds, and you go first. After every turn, yours or hers, each secret word that's
-  on a sign earns its owner 1 point. After the last turn it earns 3. Then the wagers are settled,
-  and the higher total wins.
-- A hand's three words come from three differently spelled words of the six original signs, each two
-  letters from the word that's wanted. You and Dr. Quill may still need the same word of a sign.
-- For each of your words, `You want` names a word of today's signs that's fewest letters from it.
-  Of several, it names the first at the shop with your word in its window, or if that has none, the
-  first on the street. Later in a game, or with your own sign, it may name one word twice.
-- A vowel becomes a vowel, and a consonant a consonant. Y is a consonant.
-- After a change such as O to A, the next one may neither change nor make an O or an A.
-- An era holds three changes, which replay in the order that they were left. Once the late eras are
-  full, you have to work through the changes that are in them.
-- `hint` only suggests a change. It never bluffs or advises a wager.
-- Neither Dr. Quill nor a hint turns a word on today's signs into one of 114 slurs and obscenities:
-  the 62 in src/manners.stet, and each of those that has four letters or more with an S added. No
-  list can catch every rude word, so this one is final, and near spellings and other rude words can
-  still appear. Your own moves may spell anything, and she may leave that standing. Only whole words
-  on the modern street count, so an older era's spelling doesn't limit her or the hint.
-- `history` shows any of those words as one `*` for each letter, in every era and whoever made it.
-  The street and `try` show what you spell.
+| Start with | To |
+|-|-|
+| no options | play a new street against a gentle Dr. Quill |
+| `--seed 12` | play the street and the secret words that have this number. The title gives each game's seed, so that you can share it |
+| `--rival keen` | make Dr. Quill readier to give up progress on her own words to spoil yours |
+| `--sign "Anna and Joe"` | add a shop of your own |
 
-## Wagers and clues
+## The rules
+There are six rounds, and you go first in each. After every turn, yours or hers, each secret word
+that's a whole word on any sign earns its owner 1 point. After the last turn it earns 3. Then the
+wagers are settled, and the higher total wins.
+
+A change turns one letter into another, within these limits:
+- A vowel becomes a vowel, and a consonant a consonant. Y is a consonant.
+- After a change such as O to A, the next one may neither change nor make an O or an A. The game
+  lists those two letters after `Watched`.
+- An era holds three changes, which replay in the order that they were left. `Room` says how many
+  more each can take. Once the late eras are full, you have to work through the changes in them.
+
+Your three words, like hers, can be made from three differently spelled words of the six original
+signs, each two letters from the word that's wanted. The two of you never want the same word, but
+you may need the same word of a sign.
+
+For each of your words, `You want` names a word of today's signs that's fewest letters from it. Of
+several, it names the first at the shop with your word in its window, or if that has none, the first
+on the street. Later in a game, or with your own sign, it may name one word twice.
+
+`hint` only suggests a change. It never bluffs or advises a wager.
+
+### Wagers and clues
 A wager is a sealed bet that the other traveler wants a word in the windows. At the end it earns 2
 points if it's right, and costs 2 if it's wrong, so a total may be negative. Your running score
 leaves wagers out.
@@ -67,7 +139,20 @@ were fewer letters from the signs just after it than just before. A word that's 
     Round 1: FAWN, SEAL (too late)
     Round 2: nothing
 
-## Your own shop
+### Unprintable words
+The game has a list of 114 slurs and obscenities, which this page calls *unprintable*. They're the
+62 in src/manners.stet, and each of those that has four letters or more with an S added. No list can
+catch every rude word, so this one is final, and near spellings and other rude words can still
+appear.
+
+Neither Dr. Quill nor a hint turns a word on today's signs into an unprintable one. Only whole words
+on the modern street count, so an older era's spelling doesn't limit her or the hint.
+
+Your own moves may spell anything, and she may leave that standing. The street and `try` show what
+you spell, and `You want` may repeat an unprintable word that you spelled, as the street does.
+`history` shows any unprintable word as one `*` for each letter, in every era and whoever made it.
+
+### Your own shop
 `--sign "Anna and Joe"` adds a seventh shop, with nothing in its window:
 
     .===== your shop ======.
@@ -84,7 +169,7 @@ space between words, and may then have 20 characters at most. Any other sign is 
 game says why, and exits with 2. So is a sign that has:
 - **a word from the shop windows,** whether or not anyone wants it, since nobody may start with a
   word up. Try another seed, or leave out `--seed` and the game picks one that suits your sign.
-- **one of the 114 listed words,** since no sign starts out with one.
+- **an unprintable word,** since no sign starts out with one.
 
 ## What's proved, and what's tested
 These are proved, provided that the game doesn't crash or hang. Each says where its proof stops.

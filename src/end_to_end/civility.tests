@@ -52,6 +52,12 @@ test "I may spell what I like, and Dr. Quill may leave it standing" {
   expect output.contains("|     GAT TIT HARA     |")
 }
 
+test "You want may repeat an unprintable word that I spelled" {
+  spelled = "TORN".replace("T", "P")
+  expect play("--seed 1 --sign Torn", ["victorian T to P"]).wants()[1]
+    == "CAKE (from SALE), CORN (from {spelled}), NAP (from HAP)."
+}
+
 test "history masks a slur that Dr. Quill spelled in an older era" {
   said =
     play("--seed 512", ["victorian D to T at end", "victorian T to R after A", "history"]).replies

@@ -70,6 +70,12 @@ test "a command may be in either case, and a move may have an arrow" {
     "victorian L to W before A",
     "quit",
   ])
+  expect loose.replies[1].contains("""
+    .====== florist =======.  .====== chandler ======.  .===== locksmith ======.
+    |    MIND THE FERN     |  |    MAST AND SAIL     |  |    LAST DOOR KEY     |
+    |----------------------|  |----------------------|  |-----^----------------|
+    |__ fork  pond  wand __|  |__ raft  salt  wasp __|  |___ den  hen  moss ___|
+    """)
   expect loose.wants()[2] == "CAKE (from SAVA), PAW (from NOW), WASP (from WAST)."
 }
 
