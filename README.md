@@ -171,65 +171,108 @@ game says why, and exits with 2. So is a sign that has:
   word up. Try another seed, or leave out `--seed` and the game picks one that suits your sign.
 - **an unprintable word,** since no sign starts out with one.
 
-## What's proved, and what's tested
-These are proved, provided that the game doesn't crash or hang. Each says where its proof stops.
-- **Signs.** Every sign, yours included, is its original text passed through all the changes in era
-  order. A change rewrites every letter that it describes, and nothing else. Drawing the signs is
-  only tested.
-- **The deal.** The words are dealt once, and no command alters them or the original signs. Each
-  traveler gets three words from the shop windows, none of them on a sign at the start. Every deal
-  is checked for a hand that needs the same word of the signs twice, and no game starts with one
-  that fails. It's only tested that this check is right, that dealing again ends, that all six words
-  differ, that a hand comes from three shops, that each word can be made in two changes, and that
-  the windows and your own hand don't give hers away.
-- **Your shop.** A game with your sign has the same six shops, windows and secret words as its seed
-  gives without one, and your shop comes last. Your sign starts out with no secret word, and none of
-  the 114 listed words. A street refuses it just when it has a word from the windows, whoever wants
-  that word. Checking and tidying its form, which word a refusal names, and picking a seed to suit
-  it are only tested.
-- **She can't peek.** Dr. Quill's move depends on nothing but the street, the changes so far, her
-  own words and her temper. She works out her suspicions and chooses her wager from just those and
-  her earlier wagers, so never from your words or wagers. It's only tested that the game prints no
-  other suspicions, and places no other wager for her.
-- **Nor can you.** Until the game is over, no reply to a command depends on her words, except
-  through the moves that she makes. So none says whether a wager of yours is right, and none depends
-  on her wagers either. That includes `wager`, `clues`, `hint`, `try`, `quit`, a refusal and your
-  running score. It leaves out the title, whose seed would deal both hands again in another run.
-- **Her guess.** A change of hers leaves her guess at your words as it was, though it can alter what
-  your later changes do to the signs, and so what they tell her. It's only tested that she reads
-  your changes sensibly, and that she speaks, wagers and plays by this guess.
-- **Wagers.** No wager is ever withdrawn or altered. Nobody makes one on a word that a turn has left
-  on a sign, or more than three a game, one a round or one on a word. Yours is recorded unless it
-  breaks a rule under "Wagers and clues". Then it changes nothing, and you're told a rule that it
-  breaks. Whatever anyone has wagered, her moves, `hint`, `try`, `history` and `clues` are the same.
-  When she wagers, and which word she picks, is only tested.
-- **Hints.** Given the same street, words and changes, the hint is the same whichever `--rival` you
-  chose.
-- **Turns.** You go first. An allowed move adds just that change and then one of hers, which the
-  rules allow too. A wager keeps your turn. A refused move, or any other command, changes nothing.
-  No change is ever lost.
-- **Refusals.** A move is refused just when it turns a letter into itself, mixes a vowel with a
-  consonant, changes or makes one of the last change's two letters, or visits an era that has three
-  changes. Whether you play such a move or `try` it, you're told a rule that it really breaks. It's
-  only tested that `try` accepts every other move.
-- **Civility.** Neither her move nor the move that a hint names turns a word on today's signs into a
-  listed one, directly or through later changes. None of the game's stock of signs and rumors has a
-  listed word. The proofs take the list as given. It's only tested that a street draws on nothing
-  but that stock, and that she and the hint choose the best of the moves that are left.
-- **History.** `history` never prints a listed word. Masking puts a `*` for each letter of such a
-  word, and alters nothing else.
-- **`You want`.** The word that's picked for one of yours is on today's signs, and is as near as
-  any there of the same length with its vowels in the same places, since no other could become
-  yours. It's from a shop with your word in its window whenever such a shop has one that near. Which
-  of the rest wins a tie, and printing the line, are only tested.
-- **The end.** The game is over after twelve turns, and until then there's an allowed move. That her
-  search always finds one is only tested.
-- **The score.** Each word's points, each traveler's total with and without wagers, and who wins are
-  as the rules above say. Printing them is only tested.
+## What's proved
+Stet's prover shows that each of these holds in every game, provided that the game doesn't crash or
+hang. The next section says where each proof stops.
 
-These are only tested too: how well she plays, that `--rival keen` is more spiteful than `gentle`,
-that a hint helps, what `try` and `clues` show, what else `history` shows, reading commands and
-options, the wording of every reply, the exit codes, and that nothing crashes. test/duels.py plays
-whole games against the built program on 40 streets, with and without `--sign`, asking questions and
-wagering between the moves, and works out every street, score, refusal, clue and wager for itself.
-It also tempts her and the hint with a sign that's one letter from each of the 114 words.
+**The signs**
+- Every sign, yours included, is its original text passed through all the changes in era order.
+- A change rewrites every letter that it describes, and nothing else.
+
+**The deal**
+- The secret words are dealt once, and no command alters them or the original signs.
+- Each traveler gets three words from the shop windows, and none of them is on a sign at the start.
+- Every deal is checked for a traveler who would need the same word of the signs twice, and no game
+  starts with a deal that fails the check.
+
+**Your own shop**
+- Your shop comes last. The other six, their windows and the secret words are those that the seed
+  gives without it.
+- Your sign starts out with no secret word and no unprintable one.
+- A street refuses your sign just when it has a word from the windows, whoever wants that word.
+
+**Turns**
+- You go first. An allowed move adds just your change and then one of hers, which the rules allow
+  too. No change is ever lost.
+- A wager keeps your turn. A refused move, or any other command, changes nothing.
+- A move is refused just when it turns a letter into itself, mixes a vowel with a consonant, changes
+  or makes a watched letter, or visits a full era. Whether you play such a move or `try` it, you're
+  told a rule that it really breaks.
+- The game is over after twelve turns, and until then there's an allowed move.
+
+**Dr. Quill can't peek**
+- Her move depends on nothing but the street, the changes so far, her own words and `--rival`.
+- She works out her suspicions and chooses her wager from just those things and her earlier wagers,
+  so never from your words or wagers.
+- A change of hers leaves her guess at your words as it was. It can still alter what your later
+  changes do to the signs, and so what they tell her.
+
+**Nor can you**
+- Until the game is over, no reply depends on her wagers, and none depends on her words except
+  through the moves that she makes. So none says whether a wager of yours is right. That covers
+  `wager`, `clues`, `hint`, `try`, `quit`, a refusal and your running score. It leaves out the
+  title, whose seed would deal the same words in another run.
+- Given the same street, words and changes, the hint is the same whichever `--rival` you chose.
+
+**Wagers and the score**
+- No wager is ever withdrawn or altered.
+- Nobody wagers on a word that a turn has left on a sign, or makes more than three wagers a game,
+  one a round or one on a word.
+- Your wager is recorded unless it breaks a rule under "Wagers and clues". Then it changes nothing,
+  and you're told a rule that it breaks.
+- Whatever anyone has wagered, her moves, `hint`, `try`, `history` and `clues` are the same.
+- Each word's points, each traveler's total with and without wagers, and who wins are worked out as
+  the rules above say.
+
+**Unprintable words,** taking the list as given
+- Neither her move nor the move that a hint names turns a word on today's signs into an unprintable
+  one, directly or through later changes.
+- The game's stock of signs and rumors has no unprintable word.
+- `history` never prints one. It puts a `*` for each letter of such a word, and masks nothing else.
+
+**`You want`**
+- The word that's picked for one of yours is on today's signs. It's as near as any there that has
+  the same length and its vowels in the same places, since no other could become yours.
+- It's from a shop with your word in its window, whenever such a shop has one that near.
+
+## What's only tested
+Tests try these on many games, but no proof covers them.
+- **The program.** Only tests show that it doesn't crash, reads commands and options correctly and
+  exits with the right code.
+- **What's printed.** Only tests check the wording of every reply, the drawing of the signs, the
+  printing of the scores and of `You want`, and what `try`, `clues` and `history` show, apart from
+  the stars.
+- **The deal.** Only tests show that the check on a deal is right, and that dealing again comes to
+  an end. They also show that all six secret words differ, that each can be made in two changes,
+  that a traveler's three come from three shops, that the windows and your own words don't give hers
+  away, and that a street draws on nothing but the game's stock.
+- **Your own shop.** Only tests cover checking and tidying your sign's form, which word a refusal
+  names, and picking a seed to suit the sign.
+- **Turns.** Only tests show that `try` accepts every allowed move, and that Dr. Quill always finds
+  a move.
+- **Her guess.** Only tests show that she reads your changes sensibly, and that she speaks, wagers
+  and plays by that guess. They also show that the game prints no other suspicions, and places no
+  other wager for her.
+- **Her play and the hints.** Only tests cover how well she plays, when she wagers and on which
+  word, and that she's more spiteful when she's keen. They also show that a hint helps, and that she
+  and the hint choose the best of the moves that spell nothing unprintable.
+
+## Working on the game
+`stet prove` checks the proofs, and `stet test --scripts` runs all the tests. NOTES.md has the rules
+that must always hold, and the fine points that this page leaves out.
+
+| Start at | For |
+|-|-|
+| src/main.stet, src/dialogue.stet | the options, and what each command does |
+| src/fair_play.stet | the proofs that neither traveler can peek |
+| src/deal.stet | how a seed becomes a street and the secret words |
+| src/game.stet, src/rules.stet, src/wagers.stet | the turns, the score and what's allowed |
+| src/spelling.stet, src/timeline.stet, src/street.stet | how changes rewrite the signs |
+| src/guess.stet, src/search.stet | how Dr. Quill guesses and chooses |
+| src/narration.stet | what the game says |
+| src/end_to_end/ | tests that type lines into the game, through `play` in session.tests |
+| test/duels.py | whole games against the built program |
+
+test/duels.py plays 40 streets, with and without `--sign`, asking questions and wagering between the
+moves. Its referee works out every street, score, refusal, clue and wager by rules of its own. It
+also tempts Dr. Quill and the hint with a sign that's one letter from each unprintable word.
