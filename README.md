@@ -240,8 +240,8 @@ Tests try these on many games, but no proof covers them.
 - **The program.** Only tests show that it doesn't crash, reads commands and options correctly and
   exits with the right code.
 - **What's printed.** Only tests check the wording of every reply, the drawing of the signs, the
-  printing of the scores and of `You want`, and what `try`, `clues` and `history` show, apart from
-  the stars.
+  printing of the scores and of `You want`, and what `try` and `clues` show. They also check all
+  that `history` shows besides its stars.
 - **The deal.** Only tests show that the check on a deal is right, and that dealing again comes to
   an end. They also show that all six secret words differ, that each can be made in two changes,
   that a traveler's three come from three shops, that the windows and your own words don't give hers
@@ -256,6 +256,7 @@ Tests try these on many games, but no proof covers them.
 - **Her play and the hints.** Only tests cover how well she plays, when she wagers and on which
   word, and that she's more spiteful when she's keen. They also show that a hint helps, and that she
   and the hint choose the best of the moves that spell nothing unprintable.
+- **`You want`.** Only tests show that it names the first, when several words would do.
 
 ## Working on the game
 `stet prove` checks the proofs, and `stet test --scripts` runs all the tests. NOTES.md has the rules
